@@ -1,0 +1,44 @@
+// The counts that an experiment produced, and the split that was planned for it.
+
+pub type Count = Int where it >= 0
+
+// A part of the planned traffic. Only its size beside the others matters.
+pub type Weight = Int where it >= 1
+
+pub data Sample { visitors: Count, purchases: Count } where purchases <= visitors
+
+pub data Variant { name: Text, sample: Sample, weight: Weight }
+
+// The first variant is the control, with which each of the others is compared.
+pub type Experiment {
+  pub readonly variants: List<Variant>,
+  pub readonly total: Sample,
+  pub readonly total_weight: Weight,
+}
+  claim @variants.size >= 2
+  // **Exact totals.** Nothing is rounded, dropped or counted twice.
+  claim @total.visitors == @variants.sum(variant => variant.sample.visitors)
+  claim @total.purchases == @variants.sum(variant => variant.sample.purchases)
+  claim @total_weight == @variants.sum(variant => variant.weight)
+
+pub table Problem   | message: Str {
+  too_few_variants  | "an experiment needs a control and at least one other variant"
+  too_many_visitors | "the visitors add up to more than can be counted"
+  split_too_large   | "the split's numbers are too large to add up"
+}
+
+pub fn Experiment.new(variants: [Variant]) -> Experiment {
+  claim if succeeds { result.variants == variants }
+  claim succeeds
+    == (variants.size >= 2
+      and variants.sum(variant => variant.sample.visitors) <= Int.max_value()
+      and variants.sum(variant => variant.weight) <= Int.max_value())
+
+  if variants.size < 2 { fail Problem.too_few_variants }
+  visitors = Count.of(variants.sum(variant => i128(variant.sample.visitors)))
+    else fail Problem.too_many_visitors
+  total_weight =
+    Weight.of(variants.sum(variant => i128(variant.weight))) else fail Problem.split_too_large
+  purchases = variants.sum(variant => variant.sample.purchases)
+  Experiment { variants, total: Sample { visitors, purchases }, total_weight }
+}

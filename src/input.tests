@@ -1,0 +1,63 @@
+import tasks
+
+const header = "variant,visitors,purchases,split\n"
+
+fn refusal(text: Str) -> Text {
+  _ = parse(text) catch e { return e.message }
+  "accepted"
+}
+
+test "counts are read exactly" (first: Sample, second: Sample) {
+  text = "{header}a,{first.visitors},{first.purchases},1\nb,{second.visitors},{second.purchases},1"
+  if first.visitors.checked_add(second.visitors) is some(total) {
+    expect parse(text).variants.map(variant => variant.sample) == [first, second]
+    expect parse(text).total.visitors == total
+  } else {
+    expect refusal(text) == "the visitors add up to more than can be counted"
+  }
+}
+
+test "a spreadsheet's export is read, whatever its columns' order and case" {
+  text = "\u{feff}Split, Variant ,Note,Purchases,Visitors\r\n.5,\"a, b\",x,1, 10\r\n1.5,c,,2,30\r\n"
+  expect parse(text).variants == [
+    Variant { name: "a, b", sample: Sample { visitors: 10, purchases: 1 }, weight: 500_000_000 },
+    Variant { name: "c", sample: Sample { visitors: 30, purchases: 2 }, weight: 1_500_000_000 },
+  ]
+}
+
+test "a row named control goes first" {
+  variants = parse("{header}a,1,0,1\nb,2,0,1\nControl,3,0,1\nd,4,0,1").variants
+  expect variants.map(variant => "{variant.name} {variant.sample.visitors}")
+    == ["Control 3", "a 1", "b 2", "d 4"]
+}
+
+test "a count that isn't a whole number is refused" {
+  count = each("", "-1", "1.5", "1e3", "ten", "\"1,000\"", "9223372036854775808")
+  expect refusal("{header}a,{count},0,1").starts_with("line 2: visitors must be a whole number")
+  expect refusal("{header}a,9,{count},1").starts_with("line 2: purchases must be a whole number")
+}
+
+test "a split that isn't a positive number is refused" {
+  split = each("", "0", "-1", "half", "nan", "0.0000000001", "9223372037")
+  expect refusal("{header}a,1,0,{split}").starts_with("line 2: split must be a number")
+}
+
+expect refusal("") == "the header has no column named variant"
+expect refusal("variant,visitors,purchases\n") == "the header has no column named split"
+expect refusal("{header}a,1,0,1") == "an experiment needs a control and at least one other variant"
+expect refusal("{header}a,1,2,1") == "line 2: there are more purchases than visitors"
+expect refusal("{header} ,1,0,1") == "line 2: the variant has no name"
+expect refusal("{header}a,1,0,1\nA,1,0,1") == "line 3: A is listed twice"
+
+expect refusal("{header}a,1,000,0,1")
+  == "a row has a different number of cells than the header, on line 2"
+
+expect refusal("{header}a,1,0,9000000000\nb,1,0,9000000000")
+  == "the split's numbers are too large to add up"
+
+test "damaged input is read or refused, with no panic or hang" (position: u16, new_byte: u8?) {
+  var bytes = copy "{header}\"a\",10,1,0.5\nb,12,3,0.5\n".bytes
+  index = Int(position) % bytes.size
+  if new_byte is some(byte) { bytes[index] = byte } else { bytes.truncate(index) }
+  _ = tasks.isolated(limits: tasks.Limits { cpu: :total(1s) }, () => refusal(bytes.utf8_lossy()))
+}
