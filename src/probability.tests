@@ -1,6 +1,5 @@
 // These tests call the real C library.
-
-fn is_close(value: F64, expected: F64) -> Bool { (value - expected).abs() <= expected * 1e-10 }
+import ./helpers { is_close }
 
 expect normal_tail(0.0) == 0.5
 expect is_close(normal_tail(1.959963984540054), 0.025)

@@ -1,0 +1,88 @@
+// Two-sided tests, each of which picks an exact or an approximate method to suit its counts.
+import ./experiment { Count, Sample, Weight }
+import ./libm { Libm }
+import ./probability { Cell, Probability }
+
+pub type Method = exact | approximate
+
+pub data Significance { method: Method, p: Probability }
+
+// The approximation needs every cell to have this many, both observed and expected.
+const large_count = 100
+
+fn is_small(cell: Cell) -> Bool {
+  cell.observed < large_count or i128(cell.trials) * cell.part < i128(large_count) * cell.whole
+}
+
+// The rule for two samples as README.md words it, apart from the cells that the code builds.
+pub spec fn has_small_count(a: Sample, b: Sample) -> Bool {
+  visitors = a.visitors + b.visitors
+  purchases = a.purchases + b.purchases
+  min(a.purchases, a.visitors - a.purchases) < 100
+    or min(b.purchases, b.visitors - b.purchases) < 100
+    or min(a.visitors, b.visitors) * min(purchases, visitors - purchases) < 100 * visitors
+}
+
+// Tests whether two pages sell at different rates, by Fisher's exact test or the pooled z test.
+pub fn compare_rates(control: Sample, variant: Sample) -> Significance {
+  require control.visitors <= Int.max_value() - variant.visitors
+
+  // **Small counts get the exact test,** and never touch the normal curve.
+  claim (result.method == :exact) == has_small_count(control, variant)
+  claim if has_small_count(control, variant) { Libm.erfc never called }
+
+  whole = control.visitors + variant.visitors
+  if whole == 0 { return Significance { method: :exact, p: 1.0 } }
+
+  purchases = control.purchases + variant.purchases
+  (a, b) = cells_of(control.purchases, control.visitors, purchases, whole)
+  (c, d) = cells_of(variant.purchases, variant.visitors, purchases, whole)
+  if is_small(a) or is_small(b) or is_small(c) or is_small(d) {
+    tail = if a.excess() <= 0.0 { fisher_tail([a, b, c, d]) } else { fisher_tail([c, d, a, b]) }
+    return Significance { method: :exact, p: both_tails(tail) }
+  }
+
+  Significance { method: :approximate, p: pearson([a, b, c, d]) }
+}
+
+// The cell for an observed count, and the one for the rest of its trials.
+fn cells_of(observed: Count, trials: Count, part: Count, whole: Weight) -> (Cell, Cell) {
+  require observed <= trials, part <= whole
+
+  (
+    Cell { observed, trials, part, whole },
+    Cell { observed: trials - observed, trials, part: whole - part, whole },
+  )
+}
+
+// The chance that the first cell is this low or lower. It mustn't be above its expected count.
+fn fisher_tail(cells: [Cell; 4]) -> F64 {
+  [a, b, c, d] = cells
+  falling_sum(probability.hypergeometric_chance(cells), min(a.observed, d.observed), step => {
+    F64(a.observed - step) * F64(d.observed - step)
+      / (F64(b.observed + step + 1) * F64(c.observed + step + 1))
+  })
+}
+
+// Adds up `first` and `steps` more terms, each of which is the one before times its ratio. The
+// ratios have to fall, so that it can stop once the terms are too small to change the sum.
+fn falling_sum(first: F64, steps: Count, ratio: fn(Count) -> F64) -> F64 {
+  var term = first, sum = first
+  for step in 0..steps {
+    term *= ratio(step)
+    if sum + term == sum { break }
+    sum += term
+  }
+
+  sum
+}
+
+// Doubling one tail, unlike adding up every outcome that's less likely, gives each direction half
+// of the error rate, as the interval does.
+fn both_tails(tail: F64) -> Probability { min(2.0 * tail, 1.0) }
+
+// Pearson's statistic has one degree of freedom here, so it's the square of a normal variable.
+fn pearson(cells: [Cell]) -> Probability {
+  chi_square = cells.sum(cell => cell.excess().powi(2) / cell.expected())
+  both_tails(probability.normal_tail(chi_square.sqrt()))
+}

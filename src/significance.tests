@@ -1,0 +1,63 @@
+import ./helpers { is_close, sample }
+
+fn choose(n: Int, k: Int) -> F64 {
+  if k < 0 or k > n { return 0.0 }
+  var ways = 1.0
+  for i in 0..k { ways *= F64(n - i) / F64(i + 1) }
+  ways
+}
+
+// Counts every way to deal the purchases out between the two pages.
+fn plain_fisher(a: Sample, b: Sample) -> F64 {
+  purchases = a.purchases + b.purchases
+  var lower = 0.0, upper = 0.0
+  for k in 0..=purchases {
+    ways = choose(a.visitors, k) * choose(b.visitors, purchases - k)
+    if k <= a.purchases { lower += ways }
+    if k >= a.purchases { upper += ways }
+  }
+
+  min(1.0, 2.0 * min(lower, upper) / choose(a.visitors + b.visitors, purchases))
+}
+
+test "every table of up to 12 visitors a page matches a plain Fisher's test" {
+  for n in 0..=12 {
+    for m in 0..=12 {
+      for x in 0..=n {
+        for y in 0..=m {
+          result = compare_rates(sample(x, n), sample(y, m))
+          expect result.method == :exact
+          expect is_close(result.p, plain_fisher(sample(x, n), sample(y, m)))
+        }
+      }
+    }
+  }
+}
+
+test "larger tables match it too" (x: u8, n: u8, y: u8, m: u8) {
+  a = sample(x % 100, Int(x % 100) + n)
+  b = sample(y, Int(y) + m)
+  expect is_close(compare_rates(a, b).p, plain_fisher(a, b))
+}
+
+test "large counts get the z test" {
+  result = compare_rates(sample(200, 10_000), sample(250, 10_000))
+  expect result.method == :approximate and is_close(result.p, 0.017125828872195)
+}
+
+expect compare_rates(sample(100, 200), sample(100, 200)).method == :approximate
+expect compare_rates(sample(99, 200), sample(101, 200)).method == :exact
+expect compare_rates(sample(500, 1000), sample(901, 1000)).method == :exact
+
+// Every cell has 100, but the first page was expected to sell about 2.
+expect compare_rates(sample(100, 200), sample(10_000, 1_000_000)).method == :exact
+
+test "a few purchases among the most visitors fall like coin tosses" {
+  half = Int.max_value() / 2
+  expect is_close(compare_rates(sample(3, half), sample(40, half)).p, 3.02134139928967e-9)
+}
+
+test "for any counts, it doesn't matter which page is the control" (a: Sample, b: Sample) {
+  if a.visitors.checked_add(b.visitors) is none { return }  // Experiment.new refuses these.
+  expect is_close(compare_rates(a, b).p, compare_rates(b, a).p)
+}
