@@ -10,10 +10,12 @@ fn with_tool(scene: fn()) {
 
 test "a file and standard input give the same readout" with scenarios {
   stdout = """
-    Variant     Visitors  Purchases  Planned  Actual
-    control        20000        600   50.00%  50.00%
-    one-page       10050        420   25.00%  25.13%
-    big-button      9950        310   25.00%  24.88%
+    Traffic split: passed
+
+    Variant     Visitors  Purchases  Planned  Actual  Split test   Adjusted p
+    control        20000        600   50.00%  50.00%  approximate      1.0000
+    one-page       10050        420   25.00%  25.13%  approximate      1.0000
+    big-button      9950        310   25.00%  24.88%  approximate      1.0000
     Total          40000       1330
 
     """
@@ -21,6 +23,13 @@ test "a file and standard input give the same readout" with scenarios {
     expect run_command("checkout.csv") == CommandResult { stdout }
     expect run_command("", input: checkout) == CommandResult { stdout }
     expect run_command("-", input: checkout) == CommandResult { stdout }
+  })
+}
+
+test "a failed split exits with 1" with scenarios {
+  with_tool(() => {
+    result = run_command("", input: "{header}old,10000,300,1\nnew,9000,900,1")
+    expect result.exit_code == 1 and result.stdout.starts_with("Traffic split: FAILED")
   })
 }
 

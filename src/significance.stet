@@ -45,6 +45,31 @@ pub fn compare_rates(control: Sample, variant: Sample) -> Significance {
   Significance { method: :approximate, p: pearson([a, b, c, d]) }
 }
 
+// Tests whether a variant got its planned share of all the visitors, by the exact binomial test or
+// the z test.
+pub fn compare_share(
+  visitors: Count,
+  total: Count,
+  weight: Weight,
+  total_weight: Weight,
+) -> Significance {
+  require visitors <= total, weight < total_weight
+
+  // **Small counts get the exact test** here too.
+  spec is_few = min(visitors, total - visitors) < 100
+    or total * min(weight, total_weight - weight) < 100 * total_weight
+  claim (result.method == :exact) == is_few
+  claim if is_few { Libm.erfc never called }
+
+  (own, rest) = cells_of(visitors, total, weight, total_weight)
+  if is_small(own) or is_small(rest) {
+    tail = if own.excess() <= 0.0 { binomial_tail(own, rest) } else { binomial_tail(rest, own) }
+    return Significance { method: :exact, p: both_tails(tail) }
+  }
+
+  Significance { method: :approximate, p: pearson([own, rest]) }
+}
+
 // The cell for an observed count, and the one for the rest of its trials.
 fn cells_of(observed: Count, trials: Count, part: Count, whole: Weight) -> (Cell, Cell) {
   require observed <= trials, part <= whole
@@ -61,6 +86,13 @@ fn fisher_tail(cells: [Cell; 4]) -> F64 {
   falling_sum(probability.hypergeometric_chance(cells), min(a.observed, d.observed), step => {
     F64(a.observed - step) * F64(d.observed - step)
       / (F64(b.observed + step + 1) * F64(c.observed + step + 1))
+  })
+}
+
+// The chance that `cell` is this low or lower. It mustn't be above its expected count.
+fn binomial_tail(cell: Cell, rest: Cell) -> F64 {
+  falling_sum(probability.binomial_chance(cell, rest), cell.observed, step => {
+    F64(cell.observed - step) * F64(rest.part) / (F64(rest.observed + step + 1) * F64(cell.part))
   })
 }
 

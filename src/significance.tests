@@ -61,3 +61,36 @@ test "for any counts, it doesn't matter which page is the control" (a: Sample, b
   if a.visitors.checked_add(b.visitors) is none { return }  // Experiment.new refuses these.
   expect is_close(compare_rates(a, b).p, compare_rates(b, a).p)
 }
+
+test "every share of up to 20 visitors matches a plain binomial test" {
+  weight = each(1, 5, 9)
+  planned = F64(weight) / 10.0
+  for total in 0..=20 {
+    chances = List.filled_by(total + 1, k => {
+      choose(total, k) * planned.powi(k) * (1.0 - planned).powi(total - k)
+    })
+
+    for visitors in 0..=total {
+      tail = min(chances[..visitors + 1].sum(), chances[visitors..].sum())
+      result = compare_share(visitors, total, weight, 10)
+      expect result.method == :exact and is_close(result.p, min(1.0, 2.0 * tail))
+    }
+  }
+}
+
+test "a large share two deviations from its plan gets the z test" {
+  result = compare_share(5100, 10_000, 1, 2)
+  expect result.method == :approximate and is_close(result.p, 0.04550026389635842)
+}
+
+expect compare_share(100, 200, 1, 2).method == :approximate
+expect compare_share(99, 200, 1, 2).method == :exact
+expect compare_share(100, 9999, 1, 100).method == :exact
+
+test "for any counts, a share's test is that of the rest" (traffic: Sample, plan: Sample) {
+  if not (0 < plan.purchases < plan.visitors) { return }  // Every variant has some weight.
+  (total, whole) = (traffic.visitors, plan.visitors)
+  own = compare_share(traffic.purchases, total, plan.purchases, whole)
+  rest = compare_share(total - traffic.purchases, total, whole - plan.purchases, whole)
+  expect own.method == rest.method and is_close(own.p, rest.p)
+}
