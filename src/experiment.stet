@@ -7,6 +7,18 @@ pub type Weight = Int where it >= 1
 
 pub data Sample { visitors: Count, purchases: Count } where purchases <= visitors
 
+pub fn Sample.rate(self) -> F64 {
+  require @visitors > 0
+
+  F64(@purchases) / F64(@visitors)
+}
+
+// Counts the visitors who didn't buy. Its rate is 1 less this one's, but keeps its precision when
+// nearly everyone bought.
+pub fn Sample.opposite(self) -> Sample {
+  Sample { visitors: @visitors, purchases: @visitors - @purchases }
+}
+
 pub data Variant { name: Text, sample: Sample, weight: Weight }
 
 // The first variant is the control, with which each of the others is compared.
