@@ -12,5 +12,14 @@ pub fn adjusted_p(p: Probability, comparisons: Comparisons) -> Probability {
   min(p * F64(comparisons), 1.0)
 }
 
+// The chance that one interval may miss, so that any of them misses with at most `overall`.
+pub fn error_rate_each(overall: Probability, comparisons: Comparisons) -> Probability {
+  // **Never stronger.** An interval is never allowed more misses than it would have alone.
+  claim result <= overall
+
+  overall / F64(comparisons)
+}
+
+expect error_rate_each(0.5, 4) == 0.125
 expect adjusted_p(0.125, 3) == 0.375
 expect adjusted_p(0.5, 3) == 1.0

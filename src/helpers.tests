@@ -7,3 +7,14 @@ pub fn variant(counts: Sample, weight: Weight = 1) -> Variant {
 }
 
 pub fn is_close(value: F64, expected: F64) -> Bool { (value - expected).abs() <= expected * 1e-10 }
+
+pub fn choose(n: Int, k: Int) -> F64 {
+  if k < 0 or k > n { return 0.0 }
+  var ways = 1.0
+  for i in 0..k { ways *= F64(n - i) / F64(i + 1) }
+  ways
+}
+
+pub fn binomial(k: Int, n: Int, rate: F64) -> F64 {
+  choose(n, k) * rate.powi(k) * (1.0 - rate).powi(n - k)
+}

@@ -1,11 +1,4 @@
-import ./helpers { is_close, sample }
-
-fn choose(n: Int, k: Int) -> F64 {
-  if k < 0 or k > n { return 0.0 }
-  var ways = 1.0
-  for i in 0..k { ways *= F64(n - i) / F64(i + 1) }
-  ways
-}
+import ./helpers { binomial, choose, is_close, sample }
 
 // Counts every way to deal the purchases out between the two pages.
 fn plain_fisher(a: Sample, b: Sample) -> F64 {
@@ -66,10 +59,7 @@ test "every share of up to 20 visitors matches a plain binomial test" {
   weight = each(1, 5, 9)
   planned = F64(weight) / 10.0
   for total in 0..=20 {
-    chances = List.filled_by(total + 1, k => {
-      choose(total, k) * planned.powi(k) * (1.0 - planned).powi(total - k)
-    })
-
+    chances = List.filled_by(total + 1, k => binomial(k, total, planned))
     for visitors in 0..=total {
       tail = min(chances[..visitors + 1].sum(), chances[visitors..].sum())
       result = compare_share(visitors, total, weight, 10)

@@ -1,0 +1,72 @@
+// The evidence about one variant against the control, corrected for the number of comparisons.
+import ./correction { Comparisons }
+import ./exact_margin
+import ./experiment { Sample }
+import ./libm { Libm }
+import ./probability { Probability }
+import ./score_margin
+import ./significance { Method, has_small_count }
+
+// The effect is the variant's purchase rate less the control's, so it's from -1 to 1.
+pub data Interval { low: F64, high: F64 }
+
+pub type Comparison {
+  pub readonly control: Sample,
+  pub readonly variant: Sample,
+  pub readonly method: Method,
+  pub readonly p: Probability,
+  pub readonly adjusted_p: Probability,
+  pub readonly interval: Interval,
+}
+  // **Small counts get the exact test,** and **the correction never makes a result stronger.**
+  claim (@method == :exact) == has_small_count(@control, @variant)
+  claim @adjusted_p >= @p
+
+pub fn Comparison.new(
+  control: Sample,
+  variant: Sample,
+  error_rate: Probability,
+  comparisons: Comparisons,
+) -> Comparison {
+  require control.visitors <= Int.max_value() - variant.visitors
+  claim result.control == control and result.variant == variant
+  claim if has_small_count(control, variant) { Libm.erfc never called }
+
+  outcome = significance.compare_rates(control, variant)
+  tail = correction.error_rate_each(error_rate, comparisons) / 2.0
+  Comparison {
+    control,
+    variant,
+    method: outcome.method,
+    p: outcome.p,
+    adjusted_p: correction.adjusted_p(outcome.p, comparisons),
+    interval: interval(control, variant, outcome.method, tail),
+  }
+}
+
+// There's none if either page had no visitors.
+pub fn observed_effect(control: Sample, variant: Sample) -> F64? {
+  if control.visitors == 0 or variant.visitors == 0 { return none }
+
+  // This is subtracted in integers, so that its sign is right however close the rates are.
+  lead = i128(variant.purchases) * control.visitors - i128(control.purchases) * variant.visitors
+  F64(lead) / F64(i128(control.visitors) * variant.visitors)
+}
+
+fn interval(control: Sample, variant: Sample, method: Method, tail: Probability) -> Interval {
+  effect = observed_effect(control, variant) else return Interval { low: -1.0, high: 1.0 }
+
+  // The effect is too high by as much as the variant's rate and the control's opposite are
+  // together.
+  Interval {
+    low: effect - margin(method, variant, control.opposite(), tail),
+    high: effect + margin(method, variant.opposite(), control, tail),
+  }
+}
+
+fn margin(method: Method, a: Sample, b: Sample, tail: Probability) -> F64 {
+  match method {
+    :exact => exact_margin.margin(a, b, tail)
+    :approximate => score_margin.margin(a, b, tail)
+  }
+}
