@@ -21,6 +21,13 @@ pub type Comparison {
   // **Small counts get the exact test,** and **the correction never makes a result stronger.**
   claim (@method == :exact) == has_small_count(@control, @variant)
   claim @adjusted_p >= @p
+  // An interval is only on one side of zero if the counts are.
+  claim if @interval.low > 0.0 { outsells(@variant, @control) }
+  claim if @interval.high < 0.0 { outsells(@control, @variant) }
+
+pub spec fn outsells(a: Sample, b: Sample) -> Bool {
+  a.purchases * b.visitors > b.purchases * a.visitors
+}
 
 pub fn Comparison.new(
   control: Sample,
@@ -46,14 +53,24 @@ pub fn Comparison.new(
 
 // There's none if either page had no visitors.
 pub fn observed_effect(control: Sample, variant: Sample) -> F64? {
+  claim if result is some(effect) and effect > 0.0 { outsells(variant, control) }
+  claim if result is some(effect) and effect < 0.0 { outsells(control, variant) }
+
   if control.visitors == 0 or variant.visitors == 0 { return none }
 
   // This is subtracted in integers, so that its sign is right however close the rates are.
   lead = i128(variant.purchases) * control.visitors - i128(control.purchases) * variant.visitors
-  F64(lead) / F64(i128(control.visitors) * variant.visitors)
+  if lead == 0 { return 0.0 }
+
+  // The prover doesn't know that converting an i128 keeps its sign, so the sign is set here.
+  size = (F64(lead) / F64(i128(control.visitors) * variant.visitors)).abs()
+  if lead > 0 { size } else { -size }
 }
 
 fn interval(control: Sample, variant: Sample, method: Method, tail: Probability) -> Interval {
+  claim if result.low > 0.0 { outsells(variant, control) }
+  claim if result.high < 0.0 { outsells(control, variant) }
+
   effect = observed_effect(control, variant) else return Interval { low: -1.0, high: 1.0 }
 
   // The effect is too high by as much as the variant's rate and the control's opposite are
@@ -64,7 +81,9 @@ fn interval(control: Sample, variant: Sample, method: Method, tail: Probability)
   }
 }
 
-fn margin(method: Method, a: Sample, b: Sample, tail: Probability) -> F64 {
+type Margin = F64 where it >= 0.0
+
+fn margin(method: Method, a: Sample, b: Sample, tail: Probability) -> Margin {
   match method {
     :exact => exact_margin.margin(a, b, tail)
     :approximate => score_margin.margin(a, b, tail)

@@ -1,0 +1,90 @@
+// Decides each variant's verdict. A Readout can only be made here, and the claims hold for all.
+import ./comparison { Comparison, outsells }
+import ./experiment { Experiment }
+import ./split { SplitCheck }
+
+// Both are in percent, as the user gives them.
+pub type Points = F64 where 0.0 <= it <= 100.0
+pub type Confidence = F64 where 50.0 <= it <= 99.9999
+
+pub data Criteria { min_gain: Points, confidence: Confidence }
+
+pub type Verdict = better | worse | undecided
+
+pub table Finding | verdict: Verdict {
+  worthwhile_gain | :better
+  loss            | :worse
+  uncertain_gain  | :undecided
+  too_little_gain | :undecided
+  inconclusive    | :undecided
+  split_failed    | :undecided
+}
+
+pub data Row { name: Text, comparison: Comparison, finding: Finding }
+
+// There's a row for each variant after the control.
+pub type Readout {
+  pub readonly experiment: Experiment,
+  pub readonly criteria: Criteria,
+  pub readonly split: SplitCheck,
+  pub readonly rows: List<Row>,
+}
+  // **No winner when the split fails.**
+  claim if @split.shares.any(share => share.p < 0.001) {
+    every row in @rows { row.finding.verdict == :undecided }
+  }
+  // **Exact counts.** Each row is about its own variant and the control.
+  claim @rows.size == @experiment.variants.size - 1
+  claim every at, row in @rows {
+    row.name == @experiment.variants[at + 1].name
+      and row.comparison.variant == @experiment.variants[at + 1].sample
+      and row.comparison.control == @experiment.variants[0].sample
+  }
+  claim every row in @rows { is_supported(row.finding.verdict, row.comparison, @criteria) }
+  // When the split passes, no verdict that an interval supports is held back.
+  claim if @split.shares.all(share => share.p >= 0.001) {
+    every row in @rows {
+      if row.finding.verdict == :undecided {
+        not is_supported(:better, row.comparison, @criteria)
+          and not is_supported(:worse, row.comparison, @criteria)
+      }
+    }
+  }
+
+// **A verdict says no more than its interval,** and **never goes against the counts.**
+spec fn is_supported(verdict: Verdict, evidence: Comparison, criteria: Criteria) -> Bool {
+  match verdict {
+    :better => evidence.interval.low > criteria.min_gain / 100.0
+      and outsells(evidence.variant, evidence.control)
+    :worse => evidence.interval.high < 0.0 and outsells(evidence.control, evidence.variant)
+    :undecided => true
+  }
+}
+
+pub fn Readout.new(experiment: Experiment, criteria: Criteria) -> Readout {
+  claim result.experiment == experiment
+
+  check = split.check(experiment)
+  is_split_sound = check.has_passed()
+  control = experiment.variants[0]
+  others = experiment.variants[1..]
+  error_rate = (100.0 - criteria.confidence) / 100.0
+  var rows = List<Row>()
+  for variant in others {
+    evidence = Comparison.new(control.sample, variant.sample, error_rate, others.size)
+    finding = judge(is_split_sound, evidence, criteria.min_gain / 100.0)
+    rows.push(Row { name: variant.name, comparison: evidence, finding })
+  }
+
+  Readout { experiment, criteria, split: check, rows }
+}
+
+fn judge(is_split_sound: Bool, evidence: Comparison, min_gain: F64) -> Finding {
+  if not is_split_sound { return :split_failed }
+
+  interval = evidence.interval
+  if interval.low > min_gain { return :worthwhile_gain }
+  if interval.high < 0.0 { return :loss }
+  if interval.high < min_gain { return :too_little_gain }
+  if interval.low > 0.0 { :uncertain_gain } else { :inconclusive }
+}

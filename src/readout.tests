@@ -1,0 +1,40 @@
+import ./experiment { Sample }
+import ./helpers { sample, variant }
+
+fn findings(samples: [Sample], min_gain: Points, confidence: Confidence = 95.0) -> List<Finding> {
+  experiment = Experiment.new(samples.map(counts => variant(counts)))
+  Readout.new(experiment, Criteria { min_gain, confidence }).rows.map(row => row.finding)
+}
+
+test "the smallest gain decides what an interval of 0.49 to 1.51 points is worth" {
+  samples = [sample(300, 10_000), sample(400, 10_000)]
+  expect findings(samples, 0.0) == [:worthwhile_gain]
+  expect findings(samples, 0.48) == [:worthwhile_gain]
+  expect findings(samples, 0.5) == [:uncertain_gain]
+  expect findings(samples, 1.5) == [:uncertain_gain]
+  expect findings(samples, 1.52) == [:too_little_gain]
+}
+
+test "a sure loss is worse, however small beside the gain that was wanted" {
+  expect findings([sample(400, 10_000), sample(300, 10_000)], each(0.0, 50.0)) == [:loss]
+}
+
+expect findings([sample(300, 10_000), sample(300, 10_000)], 0.0) == [:inconclusive]
+expect findings([sample(0, 0), sample(0, 0)], 0.0) == [:inconclusive]
+
+test "three of three against none of three would fool the z test" {
+  expect findings([sample(0, 3), sample(3, 3)], 0.0) == [:inconclusive]
+  expect findings([sample(0, 4), sample(4, 4)], 0.0) == [:worthwhile_gain]
+}
+
+test "a narrow win alone isn't one among several, or at a higher confidence" {
+  (control, narrow) = (sample(300, 10_000), sample(352, 10_000))
+  expect findings([control, narrow], 0.0) == [:worthwhile_gain]
+  expect findings([control, narrow, control], 0.0) == [:inconclusive, :inconclusive]
+  expect findings([control, narrow], 0.0, 99.0) == [:inconclusive]
+}
+
+test "a failed split silences the clearest win and the clearest loss" {
+  samples = [sample(300, 10_000), sample(5000, 10_000), sample(0, 9000)]
+  expect findings(samples, 0.0) == [:split_failed, :split_failed]
+}
