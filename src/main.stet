@@ -1,17 +1,23 @@
-// readout [FILE]
+// readout --min-gain POINTS [--confidence PERCENT] [FILE]
 //
 // Reads an experiment's counts from a CSV file or standard input, and prints its readout.
 import cli
 import io
 import system
 import ./input
+import ./readout { Confidence, Criteria, Points, Readout }
 import ./report
-import ./split
 
 // Reads out a split test. FILE is CSV with the columns variant, visitors, purchases and split.
-data Options { file: cli.FileOrDash? }
+data Options {
+  file: cli.FileOrDash?,
+  min_gain: Points,  // the smallest gain worth having, in percentage points: 0.5 is 3% to 3.5%
+  confidence: Confidence = 95.0,  // how sure all the intervals are together
+}
 
-Options is cli.Cli { file as "FILE" }
+Options is cli.Cli {
+  file as "FILE", min_gain as "--min-gain POINTS", confidence as "--confidence PERCENT"
+}
 
 table Exit     | code: u8 {
   done         | 0
@@ -35,10 +41,11 @@ fn stop(exit: Exit, message: Str) -> u8 {
 fn main() -> u8 {
   options = cli.read<Options>("readout") catch e { return cli.report(e) }
   experiment = input.parse(read_text(options.file)) catch e { return stop(:bad_input, e.message) }
-  check = split.check(experiment)
-  io.write_stdout(report.render(experiment, check)) catch e {
+  criteria = Criteria { min_gain: options.min_gain, confidence: options.confidence }
+  results = Readout.new(experiment, criteria)
+  io.write_stdout(report.render(results)) catch e {
     return stop(:output_lost, "the output is incomplete: {e}")
   }
 
-  if check.has_passed() { Exit.done.code } else { Exit.split_failed.code }
+  if results.split.has_passed() { Exit.done.code } else { Exit.split_failed.code }
 }

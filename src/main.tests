@@ -18,18 +18,32 @@ test "a file and standard input give the same readout" with scenarios {
     big-button      9950        310   25.00%  24.88%  approximate      1.0000
     Total          40000       1330
 
+    Effects are in percentage points, against the first row.
+    Intervals: 95% confidence, corrected for 2 comparisons.
+    Smallest gain worth having: 0.5.
+
+    Variant      Rate  Effect    Low   High  Test               p  Adjusted p
+    control     3.00%
+    one-page    4.18%   +1.18  +0.67  +1.72  approximate  <0.0001     <0.0001
+    big-button  3.12%   +0.12  -0.35  +0.60  approximate   0.5831      1.0000
+
+    Variant     Verdict    Why
+    one-page    better     it sells more, by enough to be worth having
+    big-button  undecided  the counts allow both a loss and a worthwhile gain
+
     """
   with_tool(() => {
-    expect run_command("checkout.csv") == CommandResult { stdout }
-    expect run_command("", input: checkout) == CommandResult { stdout }
-    expect run_command("-", input: checkout) == CommandResult { stdout }
+    expect run_command("--min-gain 0.5 checkout.csv") == CommandResult { stdout }
+    expect run_command("--min-gain 0.5", input: checkout) == CommandResult { stdout }
+    expect run_command("--min-gain 0.5 -", input: checkout) == CommandResult { stdout }
   })
 }
 
-test "a failed split exits with 1" with scenarios {
+test "a failed split names no winner, and exits with 1" with scenarios {
   with_tool(() => {
-    result = run_command("", input: "{header}old,10000,300,1\nnew,9000,900,1")
+    result = run_command("--min-gain 0.5", input: "{header}old,10000,300,1\nnew,9000,900,1")
     expect result.exit_code == 1 and result.stdout.starts_with("Traffic split: FAILED")
+    expect result.stdout.ends_with("new      undecided  the traffic split failed its check\n")
   })
 }
 
@@ -40,16 +54,26 @@ fn refused(message: Str) -> CommandResult {
 test "input that can't be used exits with 2" with scenarios {
   with_tool(() => {
     write_file("latin1.csv", concat([header, [0xe9]]))
-    expect run_command("x") == refused("\"x\": no such file or folder")
-    expect run_command("latin1.csv") == refused("the input isn't UTF-8 text")
-    expect run_command("", input: "{header}a,1,2,1")
+    expect run_command("--min-gain 0.5 x") == refused("\"x\": no such file or folder")
+    expect run_command("--min-gain 0.5 latin1.csv") == refused("the input isn't UTF-8 text")
+    expect run_command("--min-gain 0.5", input: "{header}a,1,2,1")
       == refused("line 2: there are more purchases than visitors")
+  })
+}
+
+test "a missing gain, or an option out of range, exits with 2" with scenarios {
+  with_tool(() => {
+    expect run_command("checkout.csv") == refused("--min-gain is needed (see --help)")
+    expect run_command("--min-gain -1 checkout.csv")
+      == refused("--min-gain must be 0.0 to 100.0 (see --help)")
+    expect run_command("--min-gain 1 --confidence 0.95 checkout.csv")
+      == refused("--confidence must be 50.0 to 99.9999 (see --help)")
   })
 }
 
 test "output that's lost exits with 3" with scenarios {
   with_tool(() => {
-    process = start_command("checkout.csv")
+    process = start_command("--min-gain 0.5 checkout.csv")
     process.close_output()
     expect process.wait_for_exit(1m) == 3
   })

@@ -1,26 +1,49 @@
-// Lays out the results for people to read.
+// Lays out a readout for people to read. Names only appear in tables, which make them safe to
+// print.
 import unicode
-import ./experiment { Experiment }
+import ./comparison
+import ./experiment { Experiment, Sample }
 import ./probability { Probability }
+import ./readout { Finding, Readout }
 import ./split { SplitCheck }
 
-pub fn render(experiment: Experiment, check: SplitCheck) -> Text {
-  traffic = unicode.format_table(traffic_rows(experiment, check), [
-    :left,
-    :right,
-    :right,
-    :right,
-    :right,
-    :left,
-    :right,
-  ])
+pub fn render(results: Readout) -> Text {
+  sections: List<Text> = [
+    split_summary(results.split),
+    unicode.format_table(traffic_rows(results.experiment, results.split), [
+      :left,
+      :right,
+      :right,
+      :right,
+      :right,
+      :left,
+      :right,
+    ]),
+    criteria_summary(results),
+    unicode.format_table(effect_rows(results), [
+      :left,
+      :right,
+      :right,
+      :right,
+      :right,
+      :left,
+      :right,
+      :right,
+    ]),
+    unicode.format_table(verdict_rows(results), []),
+  ]
 
-  "{split_summary(check)}\n\n{traffic}"
+  sections.join("\n")
 }
 
 fn split_summary(check: SplitCheck) -> Text {
-  if check.has_passed() { return "Traffic split: passed" }
-  "Traffic split: FAILED (adjusted p below {split.alarm_level}). Visitors weren't divided as planned."
+  if check.has_passed() { return "Traffic split: passed\n" }
+
+  """
+    Traffic split: FAILED, with an adjusted p below {split.alarm_level}.
+    Visitors weren't divided as planned, so don't rely on the effects below.
+
+    """
 }
 
 fn traffic_rows(experiment: Experiment, check: SplitCheck) -> List<List<Text>> {
@@ -33,8 +56,8 @@ fn traffic_rows(experiment: Experiment, check: SplitCheck) -> List<List<Text>> {
       variant.name,
       "{variant.sample.visitors}",
       "{variant.sample.purchases}",
-      percent(variant.weight, experiment.total_weight),
-      percent(variant.sample.visitors, experiment.total.visitors),
+      percent(variant.weight, experiment.total_weight, 2),
+      percent(variant.sample.visitors, experiment.total.visitors, 2),
       check.shares[at].method.name,
       p_text(check.shares[at].p),
     ])
@@ -44,10 +67,89 @@ fn traffic_rows(experiment: Experiment, check: SplitCheck) -> List<List<Text>> {
   rows
 }
 
+fn criteria_summary(results: Readout) -> Text {
+  confidence = results.criteria.confidence
+  comparisons = results.rows.size.with_noun("comparison", "comparisons")
+  """
+    Effects are in percentage points, against the first row.
+    Intervals: {confidence}% confidence, corrected for {comparisons}.
+    Smallest gain worth having: {results.criteria.min_gain.without_exponent()}.
+
+    """
+}
+
+fn effect_rows(results: Readout) -> List<List<Text>> {
+  places = decimal_places(results)
+  control = results.experiment.variants[0]
+  var rows: List<List<Text>> = [
+    ["Variant", "Rate", "Effect", "Low", "High", "Test", "p", "Adjusted p"],
+    [control.name, rate_text(control.sample, places)],
+  ]
+
+  for row in results.rows {
+    evidence = row.comparison
+    effect = comparison.observed_effect(evidence.control, evidence.variant)
+    rows.push([
+      row.name,
+      rate_text(evidence.variant, places),
+      effect.map(known => points(known, places)) else "-",
+      points(evidence.interval.low, places),
+      points(evidence.interval.high, places),
+      evidence.method.name,
+      p_text(evidence.p),
+      p_text(evidence.adjusted_p),
+    ])
+  }
+
+  rows
+}
+
+fn verdict_rows(results: Readout) -> List<List<Text>> {
+  var rows: List<List<Text>> = [["Variant", "Verdict", "Why"]]
+  for row in results.rows {
+    rows.push([row.name, row.finding.verdict.name, reason(row.finding)])
+  }
+
+  rows
+}
+
+table reason(finding: Finding) -> Str {
+  :worthwhile_gain => "it sells more, by enough to be worth having"
+  :loss            => "it sells less"
+  :uncertain_gain  => "it sells more, but perhaps not by enough"
+  :too_little_gain => "any gain is too small to be worth having"
+  :inconclusive    => "the counts allow both a loss and a worthwhile gain"
+  :split_failed    => "the traffic split failed its check"
+}
+
+// A float has no more decimals than this to show of 100%.
+type Places = Int where 2 <= it <= 13
+
+// Enough to show two digits of the narrowest interval's width, so that rare purchases don't read
+// as zero.
+fn decimal_places(results: Readout) -> Places {
+  var places: Places = 2
+  for row in results.rows {
+    width = 100.0 * (row.comparison.interval.high - row.comparison.interval.low)
+    while places < 13 and width * F64(10).powi(places) < 10.0 { places += 1 }
+  }
+
+  places
+}
+
+fn points(effect: F64, places: Places) -> Text {
+  sign = if effect < 0.0 { "-" } else if effect > 0.0 { "+" } else { "" }
+  "{sign}{(100.0 * effect.abs()).to_fixed(places)}"
+}
+
 fn p_text(p: Probability) -> Text {
   if p < 0.0001 { "<0.0001" } else { p.to_fixed(4) }
 }
 
-fn percent(part: Int, whole: Int) -> Text {
-  if whole == 0 { "-" } else { "{(100.0 * F64(part) / F64(whole)).to_fixed(2)}%" }
+fn rate_text(sample: Sample, places: Places) -> Text {
+  percent(sample.purchases, sample.visitors, places)
+}
+
+fn percent(part: Int, whole: Int, places: Places) -> Text {
+  if whole == 0 { "-" } else { "{(100.0 * F64(part) / F64(whole)).to_fixed(places)}%" }
 }

@@ -21,11 +21,12 @@ variant,visitors,purchases,split
 old,4611686018427387903,3,1
 new,4611686018427387904,40,1
 END
-expect_exit 0 largest.csv
+expect_exit 0 --min-gain 0 largest.csv
 expect_line out '^old +4611686018427387903 +3 '
 expect_line out '^Total +9223372036854775807 +43$'
+expect_line out '^new +better '
 
-expect_exit 2 missing.csv
+expect_exit 2 --min-gain 0 missing.csv
 expect_line err 'no such file or folder'
 
 expect_exit 0 --help
