@@ -1,0 +1,136 @@
+#!/usr/bin/env python3
+"""Compares the built program with textbook formulas, on random experiments.
+
+The formulas share nothing with the program's: exact tests add up integers, the score interval
+solves Farrington and Manning's cubic, and the melded one integrates in the rates themselves.
+"""
+import math
+import os
+import random
+import subprocess
+from fractions import Fraction
+from statistics import NormalDist
+
+NORMAL = NormalDist()
+
+
+def doubled_tail(ways, observed):
+    tail = min(sum(ways[: observed + 1]), sum(ways[observed:]))
+    return min(1.0, float(Fraction(2 * tail, sum(ways))))
+
+
+def share_test(visitors, total, weight, whole):
+    expected = Fraction(total * weight, whole)
+    if min(visitors, total - visitors, expected, total - expected) >= 100:
+        z = (visitors - expected) / math.sqrt(expected * (whole - weight) / whole)
+        return "approximate", 2 * NORMAL.cdf(-abs(z))
+    ways = [(whole - weight) ** total]
+    for k in range(total):
+        ways.append(ways[-1] * (total - k) * weight // ((k + 1) * (whole - weight)))
+    return "exact", doubled_tail(ways, visitors)
+
+
+def score(x1, n1, x0, n0, effect):
+    """The z of x1/n1 - x0/n0, if the true difference is `effect`."""
+    p1, p0, ratio = x1 / n1, x0 / n0, n0 / n1
+    a = 1 + ratio
+    b = -(1 + ratio + p1 + ratio * p0 + effect * (ratio + 2))
+    c = effect**2 + effect * (2 * p1 + ratio + 1) + p1 + ratio * p0
+    d = -p1 * effect * (1 + effect)
+    v = b**3 / (3 * a) ** 3 - b * c / (6 * a * a) + d / (2 * a)
+    u = math.copysign(math.sqrt(b * b / (3 * a) ** 2 - c / (3 * a)), v)
+    r1 = 2 * u * math.cos((math.pi + math.acos(v / u**3)) / 3) - b / (3 * a)
+    r0 = r1 - effect
+    return (p1 - p0 - effect) / math.sqrt(r1 * (1 - r1) / n1 + r0 * (1 - r0) / n0)
+
+
+def at_least(x, n, rate):
+    """The binomial chance of x or more in n, which is also the CDF of Beta(x, n - x + 1)."""
+    if not 0 < rate < 1:
+        return float(rate >= 1 or (x == 0 and rate == 0))
+    return 1 - sum(math.comb(n, k) * rate**k * (1 - rate) ** (n - k) for k in range(x))
+
+
+def melded(x1, n1, x0, n0, effect):
+    """The chance that Beta(x1, n1 - x1 + 1) - Beta(x0 + 1, n0 - x0) is at most `effect`."""
+    if x0 == n0:
+        return at_least(x1, n1, 1 + effect)
+    if x1 == 0:
+        return 1 - at_least(x0 + 1, n0, -effect)
+    steps, scale = 1000, n0 * math.comb(n0 - 1, x0)
+    rates = [(i + 0.5) / steps for i in range(steps)]
+    return sum(
+        scale * r**x0 * (1 - r) ** (n0 - x0 - 1) * at_least(x1, n1, r + effect) for r in rates
+    ) / steps
+
+
+def check_lower_limit(method, counts, points, tail):
+    """The chance has to cross `tail` within a last printed digit of the limit."""
+    def chance(effect):
+        if method == "exact":
+            return melded(*counts, effect)
+        return NORMAL.cdf(-score(*counts, effect))
+
+    assert chance((points - 0.01) / 100) <= tail <= chance((points + 0.01) / 100), (counts, points)
+
+
+def check(rows, gain, confidence):
+    text = "variant,visitors,purchases,split\n" + "".join(
+        f"v{i},{n},{x},{weight}\n" for i, (n, x, weight) in enumerate(rows)
+    )
+    command = [os.environ["PROGRAM"], "--min-gain", str(gain), "--confidence", str(confidence)]
+    run = subprocess.run(command, input=text, text=True, capture_output=True)
+    sections = [[line.split() for line in part.splitlines()] for part in run.stdout.split("\n\n")]
+    _, traffic, _, effects, verdicts = sections
+
+    def check_p(printed, p):
+        assert p < 0.0001 if printed == "<0.0001" else abs(float(printed) - p) < 0.000051, (text, p)
+
+    total, whole = sum(row[0] for row in rows), sum(row[2] for row in rows)
+    assert traffic[-1][:2] == ["Total", str(total)]
+    is_sound = True
+    for (n, _, weight), line in zip(rows, traffic[1:-1], strict=True):
+        method, p = share_test(n, total, weight, whole)
+        p = min(1, p * (1 if len(rows) == 2 else len(rows)))
+        assert (line[1], line[5]) == (str(n), method), text
+        check_p(line[6], p)
+        is_sound = is_sound and p >= 0.001
+    assert run.returncode == (0 if is_sound else 1), text
+
+    (n0, x0, _), others = rows[0], rows[1:]
+    tail = (1 - confidence / 100) / len(others) / 2
+    seen = set()
+    for (n1, x1, _), line, verdict in zip(others, effects[2:], verdicts[1:], strict=True):
+        sold, both = x0 + x1, n0 + n1
+        expected = [Fraction(n * k, both) for n in (n0, n1) for k in (sold, both - sold)]
+        if min(x0, x1, n0 - x0, n1 - x1, *expected) < 100:
+            ways = [math.comb(n0, k) * math.comb(n1, sold - k) for k in range(sold + 1)]
+            method, p = "exact", doubled_tail(ways, x0)
+        else:
+            method, p = "approximate", 2 * NORMAL.cdf(-abs(score(x1, n1, x0, n0, 0)))
+        assert line[5] == method, text
+        check_p(line[6], p)
+        check_p(line[7], min(1, p * len(others)))
+
+        low, high = float(line[3]), float(line[4])
+        check_lower_limit(method, (x1, n1, x0, n0), low, tail)
+        check_lower_limit(method, (x0, n0, x1, n1), -high, tail)
+        if low != gain and high != 0:  # Otherwise the printed digits don't settle it.
+            wanted = "better" if low > gain else "worse" if high < 0 else "undecided"
+            assert verdict[1] == (wanted if is_sound else "undecided"), text
+        seen.add((method, verdict[1] if is_sound else "split failed"))
+    return seen
+
+
+rng = random.Random(1)
+seen = set()
+for _ in range(120):
+    size, spread = rng.choice([(6, 0.3), (25, 0.3), (3000, 0.03), (200_000, 0.005)])
+    rows = []
+    for _ in range(rng.randint(2, 4)):
+        weight = rng.randint(1, 3)
+        n = max(1, round(rng.gauss(size * weight, 2 * math.sqrt(size * weight))))
+        rows.append((n, round(n * (0.3 + rng.uniform(-spread, spread))), weight))
+    seen |= check(rows, rng.choice([0, 0.2, 2]), rng.choice([80, 95, 99]))
+
+assert len(seen) == 8, f"each test should reach each outcome, but there were only {seen}"
