@@ -32,3 +32,25 @@ test "at the exact test's p, the interval just reaches zero" {
   effect = variant.rate() - control.rate()
   expect is_within(margin(variant, control.opposite(), p / 2.0), effect, 1e-4)
 }
+
+test "the integration's error is under a thousandth of the width, even far into the tails" {
+  set_time_limit(120s)
+  purchases = each(1, 2, 3, 10, 99)
+  for visitors in [100, 10_000, 1_000_000_000_000] {
+    for control in [sample(0, 3), sample(0, 1_000_000), sample(1, 500), sample(500, 1_000_000)] {
+      variant = sample(purchases, visitors)
+      (low, high) = if control.rate() < variant.rate() {
+        (control, variant)
+      } else {
+        (variant, control)
+      }
+
+      // A lower limit of zero is the one value that's known exactly, when the tail is Fisher's.
+      tail = significance.compare_rates(low, high).p / 2.0
+      if not (1e-12 < tail < 0.25) { continue }  // No confidence asks for these.
+      found = margin(high, low.opposite(), tail)
+      width = found + margin(high.opposite(), low, tail)
+      expect (found - (high.rate() - low.rate())).abs() < width / 1000.0
+    }
+  }
+}

@@ -47,6 +47,18 @@ fn split_summary(check: SplitCheck) -> Text {
 }
 
 fn traffic_rows(experiment: Experiment, check: SplitCheck) -> List<List<Text>> {
+  // **Exact totals.** The Visitors column has each variant's count, and then their sum.
+  claim result.size == experiment.variants.size + 2
+  claim every at, variant in experiment.variants {
+    result[at + 1].size > 1
+      and result[at + 1][0] == variant.name
+      and result[at + 1][1] == "{variant.sample.visitors}"
+  }
+
+  claim result.last() is some(total)
+    and total.size > 1
+    and total[1] == "{experiment.total.visitors}"
+
   var rows: List<List<Text>> = [
     ["Variant", "Visitors", "Purchases", "Planned", "Actual", "Split test", "Adjusted p"],
   ]

@@ -23,6 +23,12 @@ pub spec fn has_small_count(a: Sample, b: Sample) -> Bool {
     or min(a.visitors, b.visitors) * min(purchases, visitors - purchases) < 100 * visitors
 }
 
+// The same for a variant's share of the visitors.
+pub spec fn has_small_share(visitors: Int, total: Int, weight: Int, total_weight: Int) -> Bool {
+  min(visitors, total - visitors) < 100
+    or total * min(weight, total_weight - weight) < 100 * total_weight
+}
+
 // Tests whether two pages sell at different rates, by Fisher's exact test or the pooled z test.
 pub fn compare_rates(control: Sample, variant: Sample) -> Significance {
   require control.visitors <= Int.max_value() - variant.visitors
@@ -56,8 +62,7 @@ pub fn compare_share(
   require visitors <= total, weight < total_weight
 
   // **Small counts get the exact test** here too.
-  spec is_few = min(visitors, total - visitors) < 100
-    or total * min(weight, total_weight - weight) < 100 * total_weight
+  spec is_few = has_small_share(visitors, total, weight, total_weight)
   claim (result.method == :exact) == is_few
   claim if is_few { Libm.erfc never called }
 
