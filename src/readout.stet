@@ -62,7 +62,7 @@ spec fn is_supported(verdict: Verdict, evidence: Comparison, criteria: Criteria)
 }
 
 pub fn Readout.new(experiment: Experiment, criteria: Criteria) -> Readout {
-  claim result.experiment == experiment
+  claim result.experiment == experiment and identical(result.criteria, criteria)
 
   check = split.check(experiment)
   is_split_sound = check.has_passed()
