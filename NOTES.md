@@ -18,3 +18,19 @@
 5. A page that didn't sell at a higher rate is never called better, and one that didn't sell at a
    lower rate is never called worse.
 6. A verdict never says more than the interval beside it does.
+
+## Other rules
+- Columns may be in any order and any case, other columns are ignored, and cells are trimmed.
+- Two names that differ only in case are the same variant, and a repeated variant is refused, not
+  added up. The control is printed first, and the rest keep their order.
+- Counts are whole numbers with no separators, and visitors have to add up to at most 2^63 - 1.
+- A split is above zero, with at most 9 decimals and no % sign, and the splits have to add up to at
+  most 9,223,372,036. They're taken literally, so for equal thirds write 1,1,1 and not 33,33,34.
+- A variant with no visitors is accepted, since that's what the split check is for. It has no rate
+  or effect, and its interval is -100 to +100.
+- When the split fails, the effects and intervals are still printed, under a warning.
+- With two variants the split is one test, and isn't corrected. With more, it's corrected for one
+  test for each variant. `--confidence` doesn't change it.
+- `--confidence` is from 50 to 99.9999, so that 0.95 is refused and not misread.
+- Rates and effects have 2 decimals, or up to 13 if the narrowest interval needs them. Verdicts use
+  the unrounded values.
