@@ -1,5 +1,4 @@
 // The chances of counts. They stay accurate for any count that fits in an Int.
-import arrays
 import math { tau }
 import ./experiment { Count }
 import ./libm { Libm }
@@ -27,7 +26,7 @@ pub fn binomial_chance(cell: Cell, rest: Cell) -> F64 {
 
 // The chance of exactly this 2 by 2 table, given by rows, among all with the same margins.
 pub fn hypergeometric_chance(cells: [Cell; 4]) -> F64 {
-  [a, b, c, d] = arrays.map(cells, cell => cell.observed)
+  (a, b, c, d) = (cells[0].observed, cells[1].observed, cells[2].observed, cells[3].observed)
   var log = -factorial_remainder(a + b + c + d)
   for margin in [a + b, c + d, a + c, b + d] { log += factorial_remainder(margin) }
   for cell in cells { log += log_poisson(cell) }

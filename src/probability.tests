@@ -32,6 +32,7 @@ test "among the most trials, a rare event has its Poisson chance" {
 }
 
 test "the lady who tastes tea gets three cups of four right 16 times in 70" {
-  cells = arrays.map([3, 1, 1, 3], observed => Cell { observed, trials: 4, part: 4, whole: 8 })
-  expect is_close(hypergeometric_chance(cells), 16.0 / 70.0)
+  right = Cell { observed: 3, trials: 4, part: 4, whole: 8 }
+  wrong = Cell { ..right, observed: 1 }
+  expect is_close(hypergeometric_chance([right, wrong, wrong, right]), 16.0 / 70.0)
 }
