@@ -4,7 +4,15 @@ import ./probability { Probability }
 
 pub type Comparisons = Int where it >= 1
 
+// Bonferroni's rule: the plain p times the number of tests, unless that's more than certain.
+pub spec fn is_adjusted(adjusted: F64, plain: F64, tests: Comparisons) -> Bool {
+  scaled = plain * F64(tests)
+  adjusted == if scaled > 1.0 { 1.0 } else { scaled }
+}
+
 pub fn adjusted_p(p: Probability, comparisons: Comparisons) -> Probability {
+  claim is_adjusted(result, p, comparisons)
+
   // **Never stronger.**
   claim result >= p
   claim if comparisons == 1 { result == p }

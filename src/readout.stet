@@ -1,7 +1,7 @@
 // Decides each variant's verdict. A Readout can only be made here, and the claims hold for all.
 import ./comparison { Comparison, outsells }
 import ./experiment { Experiment }
-import ./split { SplitCheck }
+import ./split { SplitCheck, has_failed, is_check_of }
 
 // Both are in percent, as the user gives them.
 pub type Points = F64 where 0.0 <= it <= 100.0
@@ -29,8 +29,9 @@ pub type Readout {
   pub readonly split: SplitCheck,
   pub readonly rows: List<Row>,
 }
-  // **No winner when the split fails.**
-  claim if @split.shares.any(share => share.p < 0.001) {
+  // **No winner when the split fails,** and the split that was checked is this experiment's.
+  claim is_check_of(@split, @experiment)
+  claim if has_failed(@split) {
     every row in @rows { row.finding.verdict == :undecided }
   }
   // **Exact counts.** Each row is about its own variant and the control.
@@ -42,7 +43,7 @@ pub type Readout {
   }
   claim every row in @rows { is_supported(row.finding.verdict, row.comparison, @criteria) }
   // When the split passes, no verdict that an interval supports is held back.
-  claim if @split.shares.all(share => share.p >= 0.001) {
+  claim if not has_failed(@split) {
     every row in @rows {
       if row.finding.verdict == :undecided {
         not is_supported(:better, row.comparison, @criteria)

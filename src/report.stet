@@ -70,8 +70,8 @@ fn traffic_rows(experiment: Experiment, check: SplitCheck) -> List<List<Text>> {
       "{variant.sample.purchases}",
       percent(variant.weight, experiment.total_weight, 2),
       percent(variant.sample.visitors, experiment.total.visitors, 2),
-      check.shares[at].method.name,
-      p_text(check.shares[at].p),
+      check.shares[at].plain.method.name,
+      p_text(check.shares[at].adjusted_p),
     ])
   }
 

@@ -7,6 +7,19 @@ pub type Method = exact | approximate
 
 pub data Significance { method: Method, p: Probability }
 
+// The test of one variant's share of the visitors. It keeps the counts that it's about, and other
+// modules can only get one from `compare_share`.
+pub type ShareTest {
+  pub readonly visitors: Count,
+  pub readonly total: Count,
+  pub readonly weight: Weight,
+  pub readonly total_weight: Weight,
+  pub readonly method: Method,
+  pub readonly p: Probability,
+}
+  // **Small counts get the exact test.**
+  claim (@method == :exact) == has_small_share(@visitors, @total, @weight, @total_weight)
+
 // The approximation needs every cell to have this many, both observed and expected.
 const large_count = 100
 
@@ -58,8 +71,10 @@ pub fn compare_share(
   total: Count,
   weight: Weight,
   total_weight: Weight,
-) -> Significance {
+) -> ShareTest {
   require visitors <= total, weight < total_weight
+  claim result.visitors == visitors and result.total == total
+  claim result.weight == weight and result.total_weight == total_weight
 
   // **Small counts get the exact test** here too.
   spec is_few = has_small_share(visitors, total, weight, total_weight)
@@ -69,10 +84,10 @@ pub fn compare_share(
   (own, rest) = cells_of(visitors, total, weight, total_weight)
   if is_small(own) or is_small(rest) {
     tail = if own.excess() <= 0.0 { binomial_tail(own, rest) } else { binomial_tail(rest, own) }
-    return Significance { method: :exact, p: both_tails(tail) }
+    return ShareTest { visitors, total, weight, total_weight, method: :exact, p: both_tails(tail) }
   }
 
-  Significance { method: :approximate, p: pearson([own, rest]) }
+  ShareTest { visitors, total, weight, total_weight, method: :approximate, p: pearson([own, rest]) }
 }
 
 // The cell for an observed count, and the one for the rest of its trials.

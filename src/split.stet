@@ -1,35 +1,67 @@
 // Checks that visitors were divided as planned, by testing each variant's share against the rest.
-import ./correction
+import ./correction { is_adjusted }
 import ./experiment { Experiment }
-import ./significance { Significance, has_small_share }
+import ./probability { Probability }
+import ./significance { ShareTest, has_small_share }
 
 // This is strict, since a false alarm throws a whole experiment away.
 pub const alarm_level = 0.001
 
-// There's a test for each variant, in order, whose p is already corrected for their number.
-pub type SplitCheck { pub readonly shares: List<Significance> }
+pub data Share { plain: ShareTest, adjusted_p: Probability }
 
-pub fn SplitCheck.has_passed(self) -> Bool { @shares.all(share => share.p >= alarm_level) }
+// There's a share for each variant, in order.
+pub type SplitCheck { pub readonly shares: List<Share> }
+  // **The correction never makes a result stronger.**
+  claim every share in @shares { share.adjusted_p >= share.plain.p }
+  // **It's for the real number of tests:** one for two variants, and otherwise one for each.
+  claim @shares.size >= 2
+  claim every share in @shares {
+    is_adjusted(share.adjusted_p, share.plain.p, if @shares.size > 2 { @shares.size } else { 1 })
+  }
+
+// The rule as README.md words it, apart from the code's `has_passed` and `alarm_level`.
+pub spec fn has_failed(split: SplitCheck) -> Bool {
+  any share in split.shares { share.adjusted_p < 0.001 }
+}
+
+// Each test is of its own variant's visitors and planned share, among all of the experiment's.
+pub spec fn is_check_of(split: SplitCheck, experiment: Experiment) -> Bool {
+  split.shares.size == experiment.variants.size and every at, variant in experiment.variants {
+    tested = split.shares[at].plain
+    tested.visitors == variant.sample.visitors
+      and tested.total == experiment.total.visitors
+      and tested.weight == variant.weight
+      and tested.total_weight == experiment.total_weight
+  }
+}
+
+pub fn SplitCheck.has_passed(self) -> Bool {
+  claim result == not has_failed(self)
+
+  @shares.all(share => share.adjusted_p >= alarm_level)
+}
 
 pub fn check(experiment: Experiment) -> SplitCheck {
-  claim result.shares.size == experiment.variants.size
+  claim is_check_of(result, experiment)
 
   // **Small counts get the exact test.**
   claim every at, variant in experiment.variants {
-    (result.shares[at].method == :exact) == has_small_share(
+    (result.shares[at].plain.method == :exact) == has_small_share(
       variant.sample.visitors, experiment.total.visitors, variant.weight, experiment.total_weight,
     )
   }
 
   // With two variants, each one's test is the other's, so there's only one.
   tests = if experiment.variants.size == 2 { 1 } else { experiment.variants.size }
-  var shares = List<Significance>()
+  var shares = List<Share>()
   for variant in experiment.variants {
-    share = significance.compare_share(
+    invariant every share in shares { is_adjusted(share.adjusted_p, share.plain.p, tests) }
+
+    plain = significance.compare_share(
       variant.sample.visitors, experiment.total.visitors, variant.weight, experiment.total_weight,
     )
 
-    shares.push(Significance { ..share, p: correction.adjusted_p(share.p, tests) })
+    shares.push(Share { plain, adjusted_p: correction.adjusted_p(plain.p, tests) })
   }
 
   SplitCheck { shares }

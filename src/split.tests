@@ -19,11 +19,21 @@ expect not check_of([(11, 1), (0, 1)]).has_passed()
 test "one starved variant fails the split, and is the one that's flagged" {
   split = check_of([(49_500, 99), (49_500, 99), (20, 2)])
   expect not split.has_passed()
-  expect split.shares.map(share => share.method) == [:approximate, :approximate, :exact]
-  expect split.shares.map(share => share.p < alarm_level) == [false, false, true]
+  expect split.shares.map(share => share.plain.method) == [:approximate, :approximate, :exact]
+  expect split.shares.map(share => share.adjusted_p < alarm_level) == [false, false, true]
 }
 
 test "three variants are corrected for three tests" {
   split = check_of([(0, 1), (5, 1), (5, 1)])
-  expect is_close(split.shares[0].p, 3.0 * 2.0 * (2.0 / 3.0).powi(10))
+  expect is_close(split.shares[0].adjusted_p, 3.0 * 2.0 * (2.0 / 3.0).powi(10))
+}
+
+test "more variants are corrected for one test each" {
+  count = each(4, 5, 6, 50, 1000)
+  split = check_of(List.filled_by(count, at => (if at == 0 { 0 } else { 20 }, 1)))
+
+  // The chance that every visitor misses the first variant, doubled for the other tail.
+  plain = 2.0 * (1.0 - 1.0 / F64(count)).powi(20 * (count - 1))
+  expect is_close(split.shares[0].plain.p, plain)
+  expect is_close(split.shares[0].adjusted_p, F64(count) * plain)
 }
