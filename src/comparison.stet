@@ -1,5 +1,5 @@
 // The evidence about one variant against the control, corrected for the number of comparisons.
-import ./correction { Comparisons }
+import ./correction { Correction, adjusted_p, is_adjusted }
 import ./exact_margin
 import ./experiment { Sample }
 import ./libm { Libm }
@@ -13,6 +13,7 @@ pub data Interval { low: F64, high: F64 }
 pub type Comparison {
   pub readonly control: Sample,
   pub readonly variant: Sample,
+  pub readonly correction: Correction,
   pub readonly method: Method,
   pub readonly p: Probability,
   pub readonly adjusted_p: Probability,
@@ -21,6 +22,7 @@ pub type Comparison {
   // **Small counts get the exact test,** and **the correction never makes a result stronger.**
   claim (@method == :exact) == has_small_count(@control, @variant)
   claim @adjusted_p >= @p
+  claim is_adjusted(@adjusted_p, @p, @correction.comparisons)
   // An interval is only on one side of zero if the counts are.
   claim if @interval.low > 0.0 { outsells(@variant, @control) }
   claim if @interval.high < 0.0 { outsells(@control, @variant) }
@@ -29,25 +31,27 @@ pub spec fn outsells(a: Sample, b: Sample) -> Bool {
   a.purchases * b.visitors > b.purchases * a.visitors
 }
 
-pub fn Comparison.new(
-  control: Sample,
-  variant: Sample,
-  error_rate: Probability,
-  comparisons: Comparisons,
-) -> Comparison {
+pub fn Comparison.new(control: Sample, variant: Sample, correction: Correction) -> Comparison {
   require control.visitors <= Int.max_value() - variant.visitors
   claim result.control == control and result.variant == variant
+  claim identical(result.correction, correction)
+
+  // Its p is the one that the test of these two samples gave.
+  claim any significance.compare_rates(a, b) returned outcome {
+    a == control and b == variant and result.p == outcome.p
+  }
+
   claim if has_small_count(control, variant) { Libm.erfc never called }
 
   outcome = significance.compare_rates(control, variant)
-  tail = correction.error_rate_each(error_rate, comparisons) / 2.0
   Comparison {
     control,
     variant,
+    correction,
     method: outcome.method,
     p: outcome.p,
-    adjusted_p: correction.adjusted_p(outcome.p, comparisons),
-    interval: interval(control, variant, outcome.method, tail),
+    adjusted_p: adjusted_p(outcome.p, correction.comparisons),
+    interval: interval(control, variant, outcome.method, correction.tail),
   }
 }
 

@@ -1,8 +1,9 @@
+import ./correction { Comparisons }
 import ./helpers { binomial, sample }
 
 fn check_comparison(control: Sample, variant: Sample, comparisons: Comparisons) {
-  alone = Comparison.new(control, variant, 0.05, 1)
-  among_others = Comparison.new(control, variant, 0.05, comparisons)
+  alone = Comparison.new(control, variant, Correction.new(0.05, 1))
+  among_others = Comparison.new(control, variant, Correction.new(0.05, comparisons))
   expect among_others.p == alone.p and among_others.adjusted_p >= alone.adjusted_p
 
   // Each interval is inside the next, and only rounding can take one past what's possible.
@@ -10,7 +11,7 @@ fn check_comparison(control: Sample, variant: Sample, comparisons: Comparisons) 
   expect -1.0 - 1e-15 <= among_others.interval.low <= alone.interval.low <= effect
   expect effect <= alone.interval.high <= among_others.interval.high <= 1.0 + 1e-15
 
-  swapped = Comparison.new(variant, control, 0.05, 1)
+  swapped = Comparison.new(variant, control, Correction.new(0.05, 1))
   width = alone.interval.high - alone.interval.low
   expect (swapped.interval.low + alone.interval.high).abs() <= width * 1e-6
 }
@@ -35,14 +36,14 @@ test "the same holds where the largest counts meet the smallest" {
 test "the interval leaves out zero just when the corrected test rejects" {
   (control, visitors) = each((sample(8, 40), 30), (sample(300, 1000), 500))
   for purchases in 0..=visitors by visitors / 30 {
-    result = Comparison.new(control, sample(purchases, visitors), 0.05, 3)
+    result = Comparison.new(control, sample(purchases, visitors), Correction.new(0.05, 3))
     expect (result.adjusted_p < 0.05) == (result.interval.low > 0.0 or result.interval.high < 0.0)
   }
 }
 
 test "with small counts, a 95% interval misses on each side at most 2.5% of the time" {
   intervals = List.filled_by(7 * 9, at => {
-    Comparison.new(sample(at / 9, 6), sample(at % 9, 8), 0.05, 1).interval
+    Comparison.new(sample(at / 9, 6), sample(at % 9, 8), Correction.new(0.05, 1)).interval
   })
 
   for percents in 0..99 * 99 {
@@ -59,6 +60,6 @@ test "with small counts, a 95% interval misses on each side at most 2.5% of the 
 }
 
 test "a page with no visitors could have any effect" {
-  result = Comparison.new(sample(5, 10), sample(0, 0), 0.05, 1)
+  result = Comparison.new(sample(5, 10), sample(0, 0), Correction.new(0.05, 1))
   expect result.p == 1.0 and result.interval == Interval { low: -1.0, high: 1.0 }
 }

@@ -4,6 +4,21 @@ import ./probability { Probability }
 
 pub type Comparisons = Int where it >= 1
 
+// The correction for a set of comparisons, whose intervals may miss with `error_rate` in all.
+pub type Correction {
+  pub readonly error_rate: Probability,
+  pub readonly comparisons: Comparisons,
+  pub readonly tail: Probability,
+}
+  // The error rate is shared out between both ends of every interval.
+  claim @tail == @error_rate / F64(@comparisons) / 2.0
+
+pub fn Correction.new(error_rate: Probability, comparisons: Comparisons) -> Correction {
+  claim identical(result.error_rate, error_rate) and result.comparisons == comparisons
+
+  Correction { error_rate, comparisons, tail: error_rate_each(error_rate, comparisons) / 2.0 }
+}
+
 // Bonferroni's rule: the plain p times the number of tests, unless that's more than certain.
 pub spec fn is_adjusted(adjusted: F64, plain: F64, tests: Comparisons) -> Bool {
   scaled = plain * F64(tests)
@@ -21,7 +36,7 @@ pub fn adjusted_p(p: Probability, comparisons: Comparisons) -> Probability {
 }
 
 // The chance that one interval may miss, so that any of them misses with at most `overall`.
-pub fn error_rate_each(overall: Probability, comparisons: Comparisons) -> Probability {
+fn error_rate_each(overall: Probability, comparisons: Comparisons) -> Probability {
   // **Never stronger.** An interval is never allowed more misses than it would have alone.
   claim result <= overall
 

@@ -1,5 +1,6 @@
 // Decides each variant's verdict. A Readout can only be made here, and the claims hold for all.
 import ./comparison { Comparison, outsells }
+import ./correction { Correction }
 import ./experiment { Experiment }
 import ./split { SplitCheck, has_failed, is_check_of }
 
@@ -41,6 +42,11 @@ pub type Readout {
       and row.comparison.variant == @experiment.variants[at + 1].sample
       and row.comparison.control == @experiment.variants[0].sample
   }
+  // **Every row is corrected for the real number of comparisons,** at the confidence asked for.
+  claim every row in @rows {
+    row.comparison.correction.comparisons == @experiment.variants.size - 1
+      and row.comparison.correction.error_rate == (100.0 - @criteria.confidence) / 100.0
+  }
   claim every row in @rows { is_supported(row.finding.verdict, row.comparison, @criteria) }
   // When the split passes, no verdict that an interval supports is held back.
   claim if not has_failed(@split) {
@@ -69,10 +75,10 @@ pub fn Readout.new(experiment: Experiment, criteria: Criteria) -> Readout {
   is_split_sound = check.has_passed()
   control = experiment.variants[0]
   others = experiment.variants[1..]
-  error_rate = (100.0 - criteria.confidence) / 100.0
+  correction = Correction.new((100.0 - criteria.confidence) / 100.0, others.size)
   var rows = List<Row>()
   for variant in others {
-    evidence = Comparison.new(control.sample, variant.sample, error_rate, others.size)
+    evidence = Comparison.new(control.sample, variant.sample, correction)
     finding = judge(is_split_sound, evidence, criteria.min_gain / 100.0)
     rows.push(Row { name: variant.name, comparison: evidence, finding })
   }

@@ -38,3 +38,14 @@ test "a failed split silences the clearest win and the clearest loss" {
   samples = [sample(300, 10_000), sample(5000, 10_000), sample(0, 9000)]
   expect findings(samples, 0.0) == [:split_failed, :split_failed]
 }
+
+test "a narrow win is lost at just the number of comparisons that its p can't bear" {
+  // Its p is 0.00666, so it takes 7 comparisons at 95%, and not 8.
+  (control, narrow) = (sample(300, 10_000), sample(369, 10_000))
+  comparisons = each(1..12)
+  found = findings([control] + List.filled(comparisons, narrow), 0.0)
+  expect found.size == comparisons
+  expect found.all(
+    finding => finding == if comparisons <= 7 { :worthwhile_gain } else { :inconclusive }
+  )
+}
