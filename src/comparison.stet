@@ -1,5 +1,6 @@
 // The evidence about one variant against the control, corrected for the number of comparisons.
 import ./correction { Correction, adjusted_p, is_adjusted }
+import ./cutoff { Cutoff }
 import ./exact_margin
 import ./experiment { Sample }
 import ./libm { Libm }
@@ -23,6 +24,8 @@ pub type Comparison {
   claim (@method == :exact) == has_small_count(@control, @variant)
   claim @adjusted_p >= @p
   claim is_adjusted(@adjusted_p, @p, @correction.comparisons)
+  // The interval is that of these counts, by the same method, and is corrected too.
+  claim identical(@interval, interval(@control, @variant, @method, @correction.corrected))
   // An interval is only on one side of zero if the counts are.
   claim if @interval.low > 0.0 { outsells(@variant, @control) }
   claim if @interval.high < 0.0 { outsells(@control, @variant) }
@@ -51,7 +54,7 @@ pub fn Comparison.new(control: Sample, variant: Sample, correction: Correction) 
     method: outcome.method,
     p: outcome.p,
     adjusted_p: adjusted_p(outcome.p, correction.comparisons),
-    interval: interval(control, variant, outcome.method, correction.tail),
+    interval: interval(control, variant, outcome.method, correction.corrected),
   }
 }
 
@@ -71,25 +74,34 @@ pub fn observed_effect(control: Sample, variant: Sample) -> F64? {
   if lead > 0 { size } else { -size }
 }
 
-fn interval(control: Sample, variant: Sample, method: Method, tail: Probability) -> Interval {
+fn interval(control: Sample, variant: Sample, method: Method, cutoff: Cutoff) -> Interval {
   claim if result.low > 0.0 { outsells(variant, control) }
   claim if result.high < 0.0 { outsells(control, variant) }
+
+  // **Small counts get the exact interval,** which owes nothing to the normal curve.
+  claim if method == :exact and observed_effect(control, variant) is some(seen) {
+    identical(result.low, seen - exact_margin.margin(variant, control.opposite(), cutoff.tail))
+      and identical(
+        result.high,
+        seen + exact_margin.margin(variant.opposite(), control, cutoff.tail),
+      )
+  }
 
   effect = observed_effect(control, variant) else return Interval { low: -1.0, high: 1.0 }
 
   // The effect is too high by as much as the variant's rate and the control's opposite are
   // together.
   Interval {
-    low: effect - margin(method, variant, control.opposite(), tail),
-    high: effect + margin(method, variant.opposite(), control, tail),
+    low: effect - margin(method, variant, control.opposite(), cutoff),
+    high: effect + margin(method, variant.opposite(), control, cutoff),
   }
 }
 
 type Margin = F64 where it >= 0.0
 
-fn margin(method: Method, a: Sample, b: Sample, tail: Probability) -> Margin {
+fn margin(method: Method, a: Sample, b: Sample, cutoff: Cutoff) -> Margin {
   match method {
-    :exact => exact_margin.margin(a, b, tail)
-    :approximate => score_margin.margin(a, b, tail)
+    :exact => exact_margin.margin(a, b, cutoff.tail)
+    :approximate => score_margin.margin(a, b, cutoff)
   }
 }

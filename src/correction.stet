@@ -1,5 +1,6 @@
 // Bonferroni's correction for making several comparisons. Holm's would find a little more, but has
 // no intervals that agree with its p-values.
+import ./cutoff { Cutoff }
 import ./probability { Probability }
 
 pub type Comparisons = Int where it >= 1
@@ -8,15 +9,16 @@ pub type Comparisons = Int where it >= 1
 pub type Correction {
   pub readonly error_rate: Probability,
   pub readonly comparisons: Comparisons,
-  pub readonly tail: Probability,
+  pub readonly corrected: Cutoff,
 }
   // The error rate is shared out between both ends of every interval.
-  claim @tail == @error_rate / F64(@comparisons) / 2.0
+  claim @corrected.tail == @error_rate / F64(@comparisons) / 2.0
 
 pub fn Correction.new(error_rate: Probability, comparisons: Comparisons) -> Correction {
   claim identical(result.error_rate, error_rate) and result.comparisons == comparisons
 
-  Correction { error_rate, comparisons, tail: error_rate_each(error_rate, comparisons) / 2.0 }
+  corrected = Cutoff.new(error_rate_each(error_rate, comparisons) / 2.0)
+  Correction { error_rate, comparisons, corrected }
 }
 
 // Bonferroni's rule: the plain p times the number of tests, unless that's more than certain.

@@ -1,17 +1,16 @@
 // The margin of Mee's score interval, which holds the effects that the z test wouldn't reject.
 import ./bisect
+import ./cutoff { Cutoff }
 import ./experiment { Sample }
-import ./probability { Probability }
 
 // How far the sum of two true rates may be below the sum of the observed ones, if the chance of
-// being further is to be `tail`. Each sample needs someone who bought and someone who didn't.
+// being further is to be the cutoff's. Each sample needs someone who bought and someone who didn't.
 //
 // The likeliest rates with a given sum share a Lagrange multiplier, and the score statistic's
 // square is that multiplier times the margin. So one search, for the multiplier, finds everything.
-pub fn margin(a: Sample, b: Sample, tail: Probability) -> F64 {
+pub fn margin(a: Sample, b: Sample, cutoff: Cutoff) -> F64 {
   multiplier = bisect.least(1e30, tried => {
-    z = (tried * (shortfall(a, tried) + shortfall(b, tried))).sqrt()
-    probability.normal_tail(z) <= tail
+    (tried * (shortfall(a, tried) + shortfall(b, tried))).sqrt() >= cutoff.z
   })
 
   shortfall(a, multiplier) + shortfall(b, multiplier)
