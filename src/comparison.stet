@@ -1,4 +1,6 @@
 // The evidence about one variant against the control, corrected for the number of comparisons.
+part proofs/comparison
+
 import ./correction { Correction, adjusted_p, is_adjusted }
 import ./cutoff { Cutoff }
 import ./exact_margin
@@ -24,14 +26,19 @@ pub type Comparison {
   claim (@method == :exact) == has_small_count(@control, @variant)
   claim @adjusted_p >= @p
   claim is_adjusted(@adjusted_p, @p, @correction.comparisons)
-  // The interval is that of these counts, by the same method, and is corrected too.
-  claim identical(@interval, interval(@control, @variant, @method, @correction.corrected))
+  // The interval is the corrected one for these counts, and **never narrower** than the plain one.
+  claim identical(@interval, corrected_interval(@control, @variant, @method, @correction))
+  claim covers(@interval, interval(@control, @variant, @method, @correction.plain))
   // An interval is only on one side of zero if the counts are.
   claim if @interval.low > 0.0 { outsells(@variant, @control) }
   claim if @interval.high < 0.0 { outsells(@control, @variant) }
 
 pub spec fn outsells(a: Sample, b: Sample) -> Bool {
   a.purchases * b.visitors > b.purchases * a.visitors
+}
+
+spec fn covers(outer: Interval, inner: Interval) -> Bool {
+  outer.low <= inner.low <= inner.high <= outer.high
 }
 
 pub fn Comparison.new(control: Sample, variant: Sample, correction: Correction) -> Comparison {
@@ -54,12 +61,15 @@ pub fn Comparison.new(control: Sample, variant: Sample, correction: Correction) 
     method: outcome.method,
     p: outcome.p,
     adjusted_p: adjusted_p(outcome.p, correction.comparisons),
-    interval: interval(control, variant, outcome.method, correction.corrected),
+    interval: corrected_interval(control, variant, outcome.method, correction),
   }
 }
 
+pub type Effect = F64 where -1.0 <= it <= 1.0
+
 // There's none if either page had no visitors.
-pub fn observed_effect(control: Sample, variant: Sample) -> F64? {
+pub fn observed_effect(control: Sample, variant: Sample) -> Effect? {
+  claim (result is none) == (control.visitors == 0 or variant.visitors == 0)
   claim if result is some(effect) and effect > 0.0 { outsells(variant, control) }
   claim if result is some(effect) and effect < 0.0 { outsells(control, variant) }
 
@@ -74,9 +84,36 @@ pub fn observed_effect(control: Sample, variant: Sample) -> F64? {
   if lead > 0 { size } else { -size }
 }
 
+fn corrected_interval(
+  control: Sample,
+  variant: Sample,
+  method: Method,
+  correction: Correction,
+) -> Interval {
+  spec uncorrected = interval(control, variant, method, correction.plain)
+  spec bonferroni = interval(control, variant, method, correction.corrected)
+  claim covers(result, uncorrected) and covers(result, bonferroni)
+
+  // It's no wider than those two make it.
+  claim result.low == uncorrected.low or result.low == bonferroni.low
+  claim result.high == uncorrected.high or result.high == bonferroni.high
+
+  corrected = interval(control, variant, method, correction.corrected)
+  if method is :exact {
+    proof exact_interval_widens(control, variant, correction.plain, correction.corrected)
+    return corrected
+  }
+
+  // On paper the corrected interval is the wider one here too, but that rests on the C library and
+  // on rounding. A score interval is cheap, so both are worked out.
+  plain = interval(control, variant, method, correction.plain)
+  Interval { low: min(corrected.low, plain.low), high: max(corrected.high, plain.high) }
+}
+
 fn interval(control: Sample, variant: Sample, method: Method, cutoff: Cutoff) -> Interval {
   claim if result.low > 0.0 { outsells(variant, control) }
   claim if result.high < 0.0 { outsells(control, variant) }
+  claim result.low <= result.high
 
   // **Small counts get the exact interval,** which owes nothing to the normal curve.
   claim if method == :exact and observed_effect(control, variant) is some(seen) {

@@ -63,3 +63,18 @@ test "a page with no visitors could have any effect" {
   result = Comparison.new(sample(5, 10), sample(0, 0), Correction.new(0.05, 1))
   expect result.p == 1.0 and result.interval == Interval { low: -1.0, high: 1.0 }
 }
+
+test "an interval among eight is the one that it would be alone, with an eighth of the misses" {
+  (control, variant) = each((sample(8, 40), sample(9, 30)), (sample(300, 1000), sample(200, 500)))
+  among_eight = Comparison.new(control, variant, Correction.new(0.08, 8)).interval
+  expect among_eight == Comparison.new(control, variant, Correction.new(0.01, 1)).interval
+
+  alone = Comparison.new(control, variant, Correction.new(0.08, 1)).interval
+  expect among_eight.low < alone.low and alone.high < among_eight.high
+}
+
+test "the effect reaches a whole rate either way, and no further" {
+  most = each(1, 3, Int.max_value() / 2, Int.max_value() / 2 - 1)
+  expect observed_effect(sample(0, most), sample(most + 1, most + 1)) == 1.0
+  expect observed_effect(sample(most, most), sample(0, most + 1)) == -1.0
+}

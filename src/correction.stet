@@ -9,16 +9,20 @@ pub type Comparisons = Int where it >= 1
 pub type Correction {
   pub readonly error_rate: Probability,
   pub readonly comparisons: Comparisons,
+  pub readonly plain: Cutoff,
   pub readonly corrected: Cutoff,
 }
-  // The error rate is shared out between both ends of every interval.
+  // The error rate is shared out between both ends of one interval, or of every interval.
+  claim @plain.tail == @error_rate / 2.0
   claim @corrected.tail == @error_rate / F64(@comparisons) / 2.0
+  claim @corrected.tail <= @plain.tail
 
 pub fn Correction.new(error_rate: Probability, comparisons: Comparisons) -> Correction {
   claim identical(result.error_rate, error_rate) and result.comparisons == comparisons
 
+  plain = Cutoff.new(error_rate / 2.0)
   corrected = Cutoff.new(error_rate_each(error_rate, comparisons) / 2.0)
-  Correction { error_rate, comparisons, corrected }
+  Correction { error_rate, comparisons, plain, corrected }
 }
 
 // Bonferroni's rule: the plain p times the number of tests, unless that's more than certain.

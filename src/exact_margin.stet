@@ -1,6 +1,7 @@
 // The margin of the melded interval (Fay, Proschan and Brittain, 2015), which leaves out zero just
 // when Fisher's exact test rejects. It joins the two samples' Clopper-Pearson limits.
-import ./bisect
+part proofs/exact_margin
+
 import ./experiment { Sample }
 import ./probability { Probability }
 
@@ -10,23 +11,54 @@ const slices = 4096
 // How far the sum of two true rates may be below the sum of the observed ones, if the chance of
 // being further is to be `tail`. Each sample needs a visitor.
 pub fn margin(a: Sample, b: Sample, tail: Probability) -> F64 {
-  (first, second) = (Shortfall.new(a), Shortfall.new(b))
-  bisect.least(2.0, tried => {
-    // Going through the finer slices keeps the other distribution smooth across each one.
-    chance = if first.step <= second.step {
-      first.chance_sum_above(second, tried)
-    } else {
-      second.chance_sum_above(first, tried)
-    }
+  F64.from_bits(search(Shortfall.new(a), Shortfall.new(b), tail))
+}
 
-    chance <= tail
-  })
+// **Correcting never narrows an exact interval,** since all that it does is make the tail smaller.
+pub proof fn smaller_tail_is_wider(a: Sample, b: Sample, tail: Probability, smaller: Probability) {
+  require a.visitors > 0, b.visitors > 0, smaller <= tail
+  claim margin(a, b, tail) <= margin(a, b, smaller)
+
+  smaller_tail_ends_higher(Shortfall.new(a), Shortfall.new(b), tail, smaller, 0, widest)
+}
+
+// Two rates add up to at most 2.
+const widest = F64(2).bits()
+
+// Returns the margin's bits. This is `bisect.least` written out, since a proof can't compare two
+// searches that are each given a closure.
+fn search(first: Shortfall, second: Shortfall, tail: Probability) -> u64 {
+  claim result == search_end(first, second, tail, 0, widest)
+
+  var low = u64(0), high = widest
+  while low < high {
+    invariant search_end(first, second, tail, low, high)
+      == search_end(first, second, tail, 0, widest)
+
+    middle = low + (high - low) / 2
+    if chance_beyond(first, second, F64.from_bits(middle)) <= tail {
+      high = middle
+    } else {
+      low = middle + 1
+    }
+  }
+
+  high
+}
+
+fn chance_beyond(first: Shortfall, second: Shortfall, limit: F64) -> F64 {
+  // Going through the finer slices keeps the other distribution smooth across each one.
+  if first.step <= second.step {
+    first.chance_sum_above(second, limit)
+  } else {
+    second.chance_sum_above(first, limit)
+  }
 }
 
 // The distribution of the observed rate less a Beta(purchases, others + 1) variable, whose
 // quantiles are the Clopper-Pearson lower limits. It's cut into slices of width `step`, and
 // `above[i]` is the chance of being above `start + i * step`.
-type Shortfall { start: F64, step: F64, above: List<F64> }
+type Shortfall { start: F64, step: F64, above: List<F64> } where above.size >= 2
 
 fn Shortfall.new(sample: Sample) -> Shortfall {
   // A rate of zero can't be too high.
@@ -59,7 +91,7 @@ fn Shortfall.chance_above(self, limit: F64) -> F64 {
   if @step == 0.0 { return 0.0 }
 
   position = (limit - @start) / @step
-  i = position.floor().to_int(0, slices - 1) else return 0.0
+  i = position.floor().to_int(0, @above.size - 2) else return 0.0
   @above[i] + (position - F64(i)) * (@above[i + 1] - @above[i])
 }
 
