@@ -1,5 +1,5 @@
 // Decides each variant's verdict. A Readout can only be made here, and the claims hold for all.
-import ./comparison { Comparison, outsells }
+import ./comparison { Comparison, Interval, outsells }
 import ./correction { Correction }
 import ./experiment { Experiment }
 import ./split { SplitCheck, has_failed, is_check_of }
@@ -57,6 +57,28 @@ pub type Readout {
       }
     }
   }
+  claim every row in @rows {
+    is_true_finding(row.finding, has_failed(@split), row.comparison.interval, @criteria)
+  }
+
+// What each finding means. Just one of them is true of any interval.
+spec fn is_true_finding(
+  finding: Finding,
+  is_split_failed: Bool,
+  interval: Interval,
+  criteria: Criteria,
+) -> Bool {
+  gain = criteria.min_gain / 100.0
+  match finding {
+    :split_failed => is_split_failed
+    _ if is_split_failed => false
+    :worthwhile_gain => interval.low > gain
+    :loss => interval.high < 0.0
+    :uncertain_gain => 0.0 < interval.low <= gain <= interval.high
+    :too_little_gain => 0.0 <= interval.high < gain
+    :inconclusive => interval.low <= 0.0 and interval.high >= gain
+  }
+}
 
 // **A verdict says no more than its interval,** and **never goes against the counts.**
 spec fn is_supported(verdict: Verdict, evidence: Comparison, criteria: Criteria) -> Bool {

@@ -1,11 +1,11 @@
 // Lays out a readout for people to read. Names only appear in tables, which make them safe to
 // print.
 import unicode
-import ./comparison
+import ./comparison { Comparison, outsells }
 import ./experiment { Experiment, Sample }
 import ./probability { Probability }
 import ./readout { Finding, Readout }
-import ./split { SplitCheck }
+import ./split { SplitCheck, has_failed }
 
 pub fn render(results: Readout) -> Text {
   sections: List<Text> = [
@@ -117,12 +117,49 @@ fn effect_rows(results: Readout) -> List<List<Text>> {
 }
 
 fn verdict_rows(results: Readout) -> List<List<Text>> {
+  claim result.size == results.experiment.variants.size
+  claim result[0] == ["Variant", "Verdict", "Why"]
+
+  // **No winner is named when the split fails.**
+  claim if has_failed(results.split) {
+    every cells in result[1..] { cells.size == 3 and cells[1] == "undecided" }
+  }
+
+  // **The words beside each name are true** of that variant.
+  claim every at, row in results.rows {
+    result[at + 1] is [name, verdict, why]
+      and name == results.experiment.variants[at + 1].name
+      and is_true_wording(verdict, why, row.comparison, results)
+  }
+
   var rows: List<List<Text>> = [["Variant", "Verdict", "Why"]]
   for row in results.rows {
     rows.push([row.name, row.finding.verdict.name, reason(row.finding)])
   }
 
   rows
+}
+
+// What a reader takes each verdict and reason to mean. It goes by the printed words, and not by the
+// Finding, so that a mix-up between the two is caught.
+spec fn is_true_wording(verdict: Str, why: Str, evidence: Comparison, results: Readout) -> Bool {
+  (low, high) = (evidence.interval.low, evidence.interval.high)
+  gain = results.criteria.min_gain / 100.0
+  sold_more = outsells(evidence.variant, evidence.control)
+  sold_less = outsells(evidence.control, evidence.variant)
+  match why {
+    "the traffic split failed its check" => verdict == "undecided" and has_failed(results.split)
+    _ if has_failed(results.split) => false
+    "it sells more, by enough to be worth having" =>
+      verdict == "better" and sold_more and low > gain
+    "it sells less" => verdict == "worse" and sold_less and high < 0.0
+    "it sells more, but perhaps not by enough" =>
+      verdict == "undecided" and sold_more and 0.0 < low <= gain <= high
+    "any gain is too small to be worth having" => verdict == "undecided" and 0.0 <= high < gain
+    "the counts allow both a loss and a worthwhile gain" =>
+      verdict == "undecided" and low <= 0.0 and gain <= high
+    else => false
+  }
 }
 
 table reason(finding: Finding) -> Str {

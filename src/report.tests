@@ -1,10 +1,14 @@
-import ./experiment { Variant }
+import ./experiment { Variant, Weight }
 import ./helpers { sample, variant }
-import ./readout { Criteria }
+import ./readout { Confidence, Criteria, Points }
 
 // The report's lines, with one space between their words.
-fn lines_for(variants: [Variant]) -> List<Text> {
-  results = Readout.new(Experiment.new(variants), Criteria { min_gain: 0.0, confidence: 95.0 })
+fn lines_for(
+  variants: [Variant],
+  min_gain: Points = 0.0,
+  confidence: Confidence = 95.0,
+) -> List<Text> {
+  results = Readout.new(Experiment.new(variants), Criteria { min_gain, confidence })
   render(results).lines().map(line => line.words().list().join(" "))
 }
 
@@ -34,4 +38,25 @@ test "a name can't forge a line or reach the terminal" {
   forged = Variant { ..variant(sample(1, 2)), name: "x\nnew better\x1b[2J" }
   lines = lines_for([forged, forged])
   expect not lines.any(line => line.starts_with("new") or line.contains("\x1b"))
+}
+
+// Against a control that sells 3%, these are a clear gain, a loss, and three that fall between.
+fn six_pages(control_weight: Weight) -> List<Variant> {
+  pages = [6000, 2000, 4000, 3000].map(purchases => variant(sample(purchases, 100_000), 100))
+  [variant(sample(3000, 100_000), control_weight)] + pages + [variant(sample(30, 1000))]
+}
+
+test "each finding is printed with its own verdict and reason" {
+  expect lines_for(six_pages(100), min_gain: 1.0).last_items(5) == [
+    "page better it sells more, by enough to be worth having",
+    "page worse it sells less",
+    "page undecided it sells more, but perhaps not by enough",
+    "page undecided any gain is too small to be worth having",
+    "page undecided the counts allow both a loss and a worthwhile gain",
+  ]
+}
+
+test "a failed split silences every one of them" {
+  expect lines_for(six_pages(110), min_gain: 1.0).last_items(5)
+    == List.filled(5, "page undecided the traffic split failed its check")
 }
