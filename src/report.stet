@@ -5,7 +5,7 @@ import ./comparison { Comparison, outsells }
 import ./experiment { Experiment, Sample }
 import ./probability { Probability }
 import ./readout { Finding, Readout }
-import ./split { SplitCheck, has_failed }
+import ./split { SplitCheck, has_failed, is_check_of }
 
 pub fn render(results: Readout) -> Text {
   sections: List<Text> = [
@@ -37,6 +37,10 @@ pub fn render(results: Readout) -> Text {
 }
 
 fn split_summary(check: SplitCheck) -> Text {
+  claim result.starts_with(
+    if has_failed(check) { "Traffic split: FAILED" } else { "Traffic split: passed\n" }
+  )
+
   if check.has_passed() { return "Traffic split: passed\n" }
 
   """
@@ -47,6 +51,11 @@ fn split_summary(check: SplitCheck) -> Text {
 }
 
 fn traffic_rows(experiment: Experiment, check: SplitCheck) -> List<List<Text>> {
+  proved require is_check_of(check, experiment)
+  claim result.first() is some(header)
+    and header
+      == ["Variant", "Visitors", "Purchases", "Planned", "Actual", "Split test", "Adjusted p"]
+
   // **Exact totals.** The Visitors column has each variant's count, and then their sum.
   claim result.size == experiment.variants.size + 2
   claim every at, variant in experiment.variants {
@@ -58,6 +67,13 @@ fn traffic_rows(experiment: Experiment, check: SplitCheck) -> List<List<Text>> {
   claim result.last() is some(total)
     and total.size > 1
     and total[1] == "{experiment.total.visitors}"
+
+  // Each row names the test that its share got, and shows the corrected p.
+  claim every at, share in check.shares {
+    result[at + 1] is [_, _, _, _, _, method, adjusted_p]
+      and method == share.plain.method.name
+      and adjusted_p == p_text(share.adjusted_p)
+  }
 
   var rows: List<List<Text>> = [
     ["Variant", "Visitors", "Purchases", "Planned", "Actual", "Split test", "Adjusted p"],
@@ -80,7 +96,16 @@ fn traffic_rows(experiment: Experiment, check: SplitCheck) -> List<List<Text>> {
 }
 
 fn criteria_summary(results: Readout) -> Text {
-  confidence = results.criteria.confidence
+  // **It names the criteria that were used,** as the Readout's claims tie every row to these.
+  spec used = results.criteria
+  spec others = results.experiment.variants.size - 1
+  claim result
+    == "Effects are in percentage points, against the first row.\n"
+      + "Intervals: {used.confidence.without_exponent()}% confidence, "
+      + "corrected for {others.with_noun("comparison", "comparisons")}.\n"
+      + "Smallest gain worth having: {used.min_gain.without_exponent()}.\n"
+
+  confidence = results.criteria.confidence.without_exponent()
   comparisons = results.rows.size.with_noun("comparison", "comparisons")
   """
     Effects are in percentage points, against the first row.
@@ -91,6 +116,22 @@ fn criteria_summary(results: Readout) -> Text {
 }
 
 fn effect_rows(results: Readout) -> List<List<Text>> {
+  claim result.size == results.rows.size + 2
+  claim result[0] == ["Variant", "Rate", "Effect", "Low", "High", "Test", "p", "Adjusted p"]
+  claim result[1].size > 0 and result[1][0] == results.experiment.variants[0].name
+
+  // **The interval shown is the one that decided the verdict,** and each p is in its own column.
+  spec shown = decimal_places(results)
+  claim every at, row in results.rows {
+    result[at + 2] is [name, _, _, low, high, method, p, adjusted_p]
+      and name == row.name
+      and low == points(row.comparison.interval.low, shown)
+      and high == points(row.comparison.interval.high, shown)
+      and method == row.comparison.method.name
+      and p == p_text(row.comparison.p)
+      and adjusted_p == p_text(row.comparison.adjusted_p)
+  }
+
   places = decimal_places(results)
   control = results.experiment.variants[0]
   var rows: List<List<Text>> = [

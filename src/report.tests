@@ -60,3 +60,28 @@ test "a failed split silences every one of them" {
   expect lines_for(six_pages(110), min_gain: 1.0).last_items(5)
     == List.filled(5, "page undecided the traffic split failed its check")
 }
+
+test "the criteria are printed as they were given" {
+  (confidence, percent) = each((50.0, "50"), (90.0, "90"), (99.9999, "99.9999"))
+  lines = lines_for(six_pages(100), 1e-7, confidence)
+  expect lines.has("Intervals: {percent}% confidence, corrected for 5 comparisons.")
+  expect lines.has("Smallest gain worth having: 0.0000001.")
+}
+
+// The claims take these two on trust.
+test points {
+  0.01234, 2  => "+1.23"
+  -0.01236, 2 => "-1.24"
+  1e-9, 2     => "+0.00"
+  -1e-9, 2    => "-0.00"
+  0.0, 2      => "0.00"
+  -1e-9, 8    => "-0.00000010"
+}
+
+test p_text {
+  0.0       => "<0.0001"
+  0.0000999 => "<0.0001"
+  0.0001    => "0.0001"
+  0.04996   => "0.0500"
+  1.0       => "1.0000"
+}
