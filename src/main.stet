@@ -7,6 +7,7 @@ import system
 import ./input
 import ./readout { Confidence, Criteria, Points, Readout }
 import ./report
+import ./split { has_failed }
 
 // Reads out a split test. FILE is CSV with the columns variant, visitors, purchases and split.
 data Options {
@@ -39,6 +40,34 @@ fn stop(exit: Exit, message: Str) -> u8 {
 }
 
 fn main() -> u8 {
+  // **What's printed is the report on this input, by the options given,** and it's printed once.
+  claim before Readout.new(experiment, criteria) {
+    (last cli.read<Options> returned options
+        and criteria.min_gain == options.min_gain
+        and criteria.confidence == options.confidence)
+      and (last input.parse returned parsed and parsed == experiment)
+  }
+
+  claim before input.parse(text) { last read_text returned read and read == text }
+  claim before read_text(file) {
+    last cli.read<Options> returned options and identical(options.file, file)
+  }
+
+  claim before io.write_stdout(output) {
+    last Readout.new returned results and output == report.render(results).bytes
+  }
+
+  claim io.write_stdout.calls.size <= 1
+  claim never uses Stdout except [io.write_stdout, cli.read, cli.report]
+
+  // **It only exits with 0 once it has printed a readout whose split passed.**
+  claim if result == 0 {
+    cli.read failed _
+      or (io.write_stdout returned _
+        and last Readout.new returned results
+        and not has_failed(results.split))
+  }
+
   options = cli.read<Options>("readout") catch e { return cli.report(e) }
   experiment = input.parse(read_text(options.file)) catch e { return stop(:bad_input, e.message) }
   criteria = Criteria { min_gain: options.min_gain, confidence: options.confidence }

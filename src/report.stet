@@ -1,35 +1,33 @@
 // Lays out a readout for people to read. Names only appear in tables, which make them safe to
 // print.
-import unicode
+import unicode { Align }
 import ./comparison { Comparison, outsells }
 import ./experiment { Experiment, Sample }
 import ./probability { Probability }
 import ./readout { Finding, Readout }
 import ./split { SplitCheck, has_failed, is_check_of }
 
+const traffic_columns: List<Align> = [:left, :right, :right, :right, :right, :left, :right]
+const effect_columns: List<Align> = [:left, :right, :right, :right, :right, :left, :right, :right]
+
 pub fn render(results: Readout) -> Text {
+  // The report is these five sections and nothing else, so their claims are about what's printed.
+  claim result
+    == split_summary(results.split)
+      + "\n"
+      + unicode.format_table(traffic_rows(results.experiment, results.split), traffic_columns)
+      + "\n"
+      + criteria_summary(results)
+      + "\n"
+      + unicode.format_table(effect_rows(results), effect_columns)
+      + "\n"
+      + unicode.format_table(verdict_rows(results), [])
+
   sections: List<Text> = [
     split_summary(results.split),
-    unicode.format_table(traffic_rows(results.experiment, results.split), [
-      :left,
-      :right,
-      :right,
-      :right,
-      :right,
-      :left,
-      :right,
-    ]),
+    unicode.format_table(traffic_rows(results.experiment, results.split), traffic_columns),
     criteria_summary(results),
-    unicode.format_table(effect_rows(results), [
-      :left,
-      :right,
-      :right,
-      :right,
-      :right,
-      :left,
-      :right,
-      :right,
-    ]),
+    unicode.format_table(effect_rows(results), effect_columns),
     unicode.format_table(verdict_rows(results), []),
   ]
 
