@@ -10,6 +10,13 @@ const columns: List<Text> = ["variant", "visitors", "purchases", "split"]
 type Split = Decimal(9)
 
 pub fn parse(text: Str) -> Experiment {
+  // **Exact totals.** Moving the control loses no row and repeats none.
+  claim if succeeds {
+    last read_variants(text) returned rows
+      and is_permutation(result.variants, rows)
+      and result.total.visitors == rows.sum(row => row.sample.visitors)
+  }
+
   var variants = read_variants(text) catch csv.ParseError(e) { fail Invalid { message: "{e}" } }
 
   // Exports are often sorted by name, and comparing with the wrong row would reverse the verdicts.
@@ -22,12 +29,25 @@ pub fn parse(text: Str) -> Experiment {
 }
 
 fn read_variants(text: Str) -> List<Variant> {
+  claim if succeeds { last read_rows returned rows and result == rows }
+
   var reader = csv.named_reader(text, ',')
   reader.rename_columns(name => name.trim().lower_ascii())
   for column in columns {
     if not reader.names.has(column) {
       fail Invalid { message: "the header has no column named {column}" }
     }
+  }
+
+  read_rows(edit reader)
+}
+
+fn read_rows(edit reader: csv.Reader) -> List<Variant> {
+  // **Every row counts.** It reads to the end, and keeps a variant for each row, in order.
+  claim if succeeds {
+    (last csv.Reader.next returned false)
+      and csv.Reader.next.calls.size == result.size + 1
+      and read_variant.calls.map(call => call.result) == result.map(variant => some(variant))
   }
 
   var variants = List<Variant>(), names = Set<Text>()
@@ -44,6 +64,12 @@ fn read_variants(text: Str) -> List<Variant> {
 }
 
 fn read_variant(row: csv.Reader) -> Variant {
+  // **Each count is the number in its own column.**
+  claim if succeeds {
+    cell(row, "visitors").to_int() == result.sample.visitors
+      and cell(row, "purchases").to_int() == result.sample.purchases
+  }
+
   name = cell(row, "variant")
   if name.is_empty() { fail invalid_row(row, "the variant has no name") }
 

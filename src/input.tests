@@ -61,3 +61,22 @@ test "damaged input is read or refused, with no panic or hang" (position: u16, n
   if new_byte is some(byte) { bytes[index] = byte } else { bytes.truncate(index) }
   _ = tasks.isolated(limits: tasks.Limits { cpu: :total(1s) }, () => refusal(bytes.utf8_lossy()))
 }
+
+test "every row of a long file is counted once, wherever the control is" {
+  count = each(2, 5, 300)
+  control_at = each(0, 1, count - 1)
+  rows = List.filled_by(count, at => {
+    "{if at == control_at { "control" } else { "v{at}" }},{1000 + at},{at},1"
+  })
+
+  experiment = parse("{header}{rows.join(each("\n", "\r\n", "\n\n"))}")
+  expect experiment.variants.size == count
+  expect experiment.variants[0].sample.purchases == control_at
+  expect experiment.total.visitors == 1000 * count + count * (count - 1) / 2
+}
+
+// Reading on would drop rows, or pick one of two counts.
+expect refusal("{header}a,1,0,1\nb,1,0,1\nc,1,0,\"1\nd,1,0,1") == "a quote isn't closed, on line 4"
+
+expect refusal("visitors,Visitors,variant,purchases,split\n")
+  == "two columns have the same name, on line 1"
