@@ -8,3 +8,11 @@ awk 'BEGIN {
 "$PROGRAM" --min-gain 0 many.csv > out
 grep -qE '^Total +2000000000000000 +99000$' out
 test "$(grep -cE '^v[0-9]+ +(better|undecided) ' out)" = 1999
+grep -q 'corrected for 1,999 comparisons' out
+
+# One more variant, which got no traffic, has to silence all of the others.
+echo starved,0,0,1 >> many.csv
+code=0
+"$PROGRAM" --min-gain 0 many.csv > out || code=$?
+test "$code" = 1
+test "$(grep -cE '^[a-z0-9]+ +undecided +the traffic split failed its check$' out)" = 2000

@@ -74,6 +74,18 @@ def check_lower_limit(method, counts, points, tail):
     assert chance((points - 0.01) / 100) <= tail <= chance((points + 0.01) / 100), (counts, points)
 
 
+def finding(low, high, gain):
+    if low > gain:
+        return "better it sells more, by enough to be worth having"
+    if high < 0:
+        return "worse it sells less"
+    if high < gain:
+        return "undecided any gain is too small to be worth having"
+    if low > 0:
+        return "undecided it sells more, but perhaps not by enough"
+    return "undecided the counts allow both a loss and a worthwhile gain"
+
+
 def check(rows, gain, confidence):
     text = "variant,visitors,purchases,split\n" + "".join(
         f"v{i},{n},{x},{weight}\n" for i, (n, x, weight) in enumerate(rows)
@@ -81,7 +93,9 @@ def check(rows, gain, confidence):
     command = [os.environ["PROGRAM"], "--min-gain", str(gain), "--confidence", str(confidence)]
     run = subprocess.run(command, input=text, text=True, capture_output=True)
     sections = [[line.split() for line in part.splitlines()] for part in run.stdout.split("\n\n")]
-    _, traffic, _, effects, verdicts = sections
+    summary, traffic, criteria, effects, verdicts = sections
+    stated = f"Intervals: {confidence}% confidence, corrected for {len(rows) - 1}"
+    assert criteria[1][:-1] == stated.split() and criteria[2][-1] == f"{gain}.", text
 
     def check_p(printed, p):
         assert p < 0.0001 if printed == "<0.0001" else abs(float(printed) - p) < 0.000051, (text, p)
@@ -96,6 +110,7 @@ def check(rows, gain, confidence):
         check_p(line[6], p)
         is_sound = is_sound and p >= 0.001
     assert run.returncode == (0 if is_sound else 1), text
+    assert summary[0][2] == ("passed" if is_sound else "FAILED,"), text
 
     (n0, x0, _), others = rows[0], rows[1:]
     tail = (1 - confidence / 100) / len(others) / 2
@@ -109,6 +124,8 @@ def check(rows, gain, confidence):
         else:
             method, p = "approximate", 2 * NORMAL.cdf(-abs(score(x1, n1, x0, n0, 0)))
         assert line[5] == method, text
+        assert abs(float(line[1].rstrip("%")) - 100 * x1 / n1) < 0.0051, text
+        assert abs(float(line[2]) - 100 * (x1 / n1 - x0 / n0)) < 0.0051, text
         check_p(line[6], p)
         check_p(line[7], min(1, p * len(others)))
 
@@ -118,19 +135,32 @@ def check(rows, gain, confidence):
         if low != gain and high != 0:  # Otherwise the printed digits don't settle it.
             wanted = "better" if low > gain else "worse" if high < 0 else "undecided"
             assert verdict[1] == (wanted if is_sound else "undecided"), text
+        if not is_sound or not {low, high} & {0, gain}:
+            failed = "undecided the traffic split failed its check"
+            words = " ".join(verdict[1:])
+            assert words == (finding(low, high, gain) if is_sound else failed), text
+            wordings.add(words)
         seen.add((method, verdict[1] if is_sound else "split failed"))
     return seen
 
 
-rng = random.Random(1)
-seen = set()
-for _ in range(120):
-    size, spread = rng.choice([(6, 0.3), (25, 0.3), (3000, 0.03), (200_000, 0.005)])
-    rows = []
-    for _ in range(rng.randint(2, 4)):
-        weight = rng.randint(1, 3)
-        n = max(1, round(rng.gauss(size * weight, 2 * math.sqrt(size * weight))))
-        rows.append((n, round(n * (0.3 + rng.uniform(-spread, spread))), weight))
-    seen |= check(rows, rng.choice([0, 0.2, 2]), rng.choice([80, 95, 99]))
+def check_random(experiments, fewest, most):
+    seen = set()
+    wordings.clear()
+    for _ in range(experiments):
+        size, spread = rng.choice([(6, 0.3), (25, 0.3), (3000, 0.03), (200_000, 0.005)])
+        rows = []
+        for _ in range(rng.randint(fewest, most)):
+            weight = rng.randint(1, 3)
+            n = max(1, round(rng.gauss(size * weight, 2 * math.sqrt(size * weight))))
+            rows.append((n, round(n * (0.3 + rng.uniform(-spread, spread))), weight))
+        seen |= check(rows, rng.choice([0, 0.2, 2]), rng.choice([80, 95, 99]))
 
-assert len(seen) == 8, f"each test should reach each outcome, but there were only {seen}"
+    assert len(seen) == 8, f"each test should reach each outcome, but there were only {seen}"
+    assert len(wordings) == 6, f"each reason should be given, but there were only {wordings}"
+
+
+rng = random.Random(1)
+wordings = set()
+check_random(120, 2, 4)
+check_random(120, 5, 12)
