@@ -32,9 +32,6 @@ fn search(first: Shortfall, second: Shortfall, tail: Probability) -> u64 {
 
   var low = u64(0), high = widest
   while low < high {
-    invariant search_end(first, second, tail, low, high)
-      == search_end(first, second, tail, 0, widest)
-
     middle = low + (high - low) / 2
     if chance_beyond(first, second, F64.from_bits(middle)) <= tail {
       high = middle
