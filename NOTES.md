@@ -9,6 +9,9 @@
   above the textbook 5, where the approximation is still poor at the levels that a correction needs.
 - **May a variant be called worse when the split fails?** No. That would name the control as the
   winner, so every variant is undecided.
+- **May correcting the split's tests let a winner be named?** It does today. A share whose plain p is
+  0.0005 passes among three variants, since its adjusted p is 0.0015. "Never looks stronger" is taken
+  to be about each test's own evidence, which here is the evidence against the split.
 
 ## Rules that must always hold
 1. No winner is named when the traffic split fails its check.
@@ -17,7 +20,9 @@
 4. Reported visitor totals equal the input exactly.
 5. A page that didn't sell at a higher rate is never called better, and one that didn't sell at a
    lower rate is never called worse.
-6. A verdict never says more than the interval beside it does.
+6. A verdict never says more than the interval beside it does, and the reason beside it is true.
+7. The correction is for the real number of comparisons, or of the split's tests.
+8. The report names the confidence, the gain and the number of comparisons that were used.
 
 ## Other rules
 - Columns may be in any order and any case, other columns are ignored, and cells are trimmed.

@@ -59,21 +59,24 @@ correction applies to the p-values and the intervals. The split fails if any var
 adjusted p below 0.001.
 
 ## What's proved, and what's tested
-Proved for every input, whatever the C library answers:
-- If the split fails, every verdict is undecided. If it passes, a verdict is better or worse just
-  when its interval says so.
-- Small counts get the exact test, for both the split and the purchase rates, and never the normal
-  curve.
-- A comparison's adjusted p is never below its plain p. That correcting never narrows an interval is
-  only tested.
-- The cells of the Visitors column are the counts that were read, and their exact sum. Reading the
-  CSV and laying the cells out as text are only tested.
-- A page is only called better if it sold at a higher rate than the control, and worse if at a lower
-  one. This rests on a check, on every call, that an interval's margins aren't negative.
+These are proved for every input on which the program finishes, whatever the C library answers.
+
+| Proved | Where the proof stops |
+|-|-|
+| If the split fails, the report says so, every verdict in it is undecided, and the exit code isn't 0. The split that's checked is this experiment's own visitors and plan. | It takes each share's plain p as given. |
+| If the split passes, a verdict is better or worse just when its interval says so, and the reason beside it is true of that interval. The same interval is the one that's shown. | It's about the interval before it's rounded for printing. |
+| A page is only called better if it sold at a higher rate than the control, and worse if at a lower one. | It rests on checks, on every call, that an effect is within 100 points of zero and that a margin isn't negative. |
+| Small counts get the exact test, for both the split and the purchase rates, and the exact interval. None of those uses the normal curve. | That the exact formulas are right is only tested. |
+| Each adjusted p is its plain p times the real number of tests, or 1 if that's less, so it's never below the plain p. That holds for the split and for the comparisons. | It's about the p before it's rounded for printing. |
+| Each interval is worked out at the confidence that was asked for, corrected for the real number of comparisons. The report names that confidence, that number and the gain that was used. | That an interval has the confidence that it's worked out for is only tested. |
+| Correcting never narrows an interval. An exact one can only grow, and an approximate one is joined with the uncorrected interval on every call. | The uncorrected interval is the one that this program's own formulas give. |
+| Every row that the CSV reader gives is counted once, with the numbers in its own cells. The Visitors column has those counts and their exact sum. | Reading the file, cutting it into cells and choosing the control are only tested. |
+| The report is its five sections and nothing else. It's about the input and the options that were given, and no other readout is printed. | Rounding numbers and lining cells up are only tested. |
 
 The values of the p-values and intervals are only tested: against plain enumeration, published
-intervals, and independent formulas in test/reference.py, with special cases up to 2^63 - 1 visitors.
-The exact interval is integrated numerically, and is within a thousandth of its width in those tests.
-The rest of the printed report and the exit codes are only tested too.
+intervals, and independent formulas in test/reference.py for 2 to 12 variants, with special cases up
+to 2^63 - 1 visitors. The exact interval is integrated numerically, and is within a thousandth of its
+width in those tests. Also only tested are the Purchases, Planned, Actual, Rate and Effect columns,
+that valid input gets a readout, the error messages, and which exit code each failure gets.
 
 The C code runs in a sandbox, and the range of each of its answers is checked at run time.
