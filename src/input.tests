@@ -80,3 +80,13 @@ expect refusal("{header}a,1,0,1\nb,1,0,1\nc,1,0,\"1\nd,1,0,1") == "a quote isn't
 
 expect refusal("visitors,Visitors,variant,purchases,split\n")
   == "two columns have the same name, on line 1"
+
+test "a spreadsheet's total row is refused, wherever it is" {
+  (name, pages) = (each("Total", " TOTAL ", "Totals", "Grand Total"), "a,50,3,50\nb,50,9,50\n")
+  (total, reason) =
+    ("{name},100,12,100\n", "{name.trim()} is a name for a sum, so leave that row out")
+  expect refusal("{header}{pages}{total}") == "line 4: {reason}"
+  expect refusal("{header}{total}{pages}") == "line 2: {reason}"
+}
+
+expect refusal("{header}show total,1,0,1\ntotal first,1,0,1") == "accepted"
