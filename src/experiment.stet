@@ -1,4 +1,5 @@
 // The counts that an experiment produced, and the split that was planned for it.
+import unicode
 
 pub type Count = Int where it >= 0
 
@@ -19,7 +20,15 @@ pub fn Sample.opposite(self) -> Sample {
   Sample { visitors: @visitors, purchases: @visitors - @purchases }
 }
 
-pub data Variant { name: Text, sample: Sample, weight: Weight }
+// **A total row is never a variant.** It would count each visitor twice and still pass the split's
+// check, and the report would have two totals.
+pub type Name = Text where not is_name_of_sum(it)
+
+const names_of_sums: List<Text> = ["total", "totals", "grand total"]
+
+fn is_name_of_sum(name: Str) -> Bool { names_of_sums.has(unicode.name_key(name)) }
+
+pub data Variant { name: Name, sample: Sample, weight: Weight }
 
 // The first variant is the control, with which each of the others is compared.
 pub type Experiment {
