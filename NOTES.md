@@ -12,6 +12,10 @@
 - **May correcting the split's tests let a winner be named?** It does today. A share whose plain p is
   0.0005 passes among three variants, since its adjusted p is 0.0015. "Never looks stronger" is taken
   to be about each test's own evidence, which here is the evidence against the split.
+- **Should a row that equals the sum of the others be refused, whatever its name?** Today only the
+  usual names for a total are. One named All or Summe is read as a variant: it doubles the totals,
+  passes the split's check, and is the control if it's first and no row is named control. Going by
+  the numbers would also refuse a real 50,25,25 experiment whose counts happened to add up.
 
 ## Rules that must always hold
 1. No winner is named when the traffic split fails its check.
@@ -28,6 +32,7 @@
 - Columns may be in any order and any case, other columns are ignored, and cells are trimmed.
 - Two names that differ only in case are the same variant, and a repeated variant is refused, not
   added up. The control is printed first, and the rest keep their order.
+- A row named Total, Totals or Grand Total, in any case, is refused.
 - Counts are whole numbers with no separators, and visitors have to add up to at most 2^63 - 1.
 - A split is above zero, with at most 9 decimals and no % sign, and the splits have to add up to at
   most 9,223,372,036. They're taken literally, so for equal thirds write 1,1,1 and not 33,33,34.

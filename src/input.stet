@@ -1,7 +1,7 @@
 // Reads an experiment from CSV, with one row for each variant.
 import csv
 import unicode
-import ./experiment { Count, Experiment, Sample, Variant, Weight }
+import ./experiment { Count, Experiment, Name, Sample, Variant, Weight }
 
 pub data Invalid { message: Text }
 
@@ -70,9 +70,7 @@ fn read_variant(row: csv.Reader) -> Variant {
       and cell(row, "purchases").to_int() == result.sample.purchases
   }
 
-  name = cell(row, "variant")
-  if name.is_empty() { fail invalid_row(row, "the variant has no name") }
-
+  name = read_name(row)
   visitors = read_count(row, "visitors")
   purchases = read_count(row, "purchases")
   if purchases > visitors {
@@ -84,6 +82,13 @@ fn read_variant(row: csv.Reader) -> Variant {
     "split must be a number from 0.000000001 to 9223372036, with at most 9 decimals",
   )
   Variant { name, sample: Sample { visitors, purchases }, weight }
+}
+
+fn read_name(row: csv.Reader) -> Name {
+  name = cell(row, "variant")
+  if name.is_empty() { fail invalid_row(row, "the variant has no name") }
+
+  Name.of(name) else fail invalid_row(row, "{name} is a name for a sum, so leave that row out")
 }
 
 fn read_count(row: csv.Reader, column: Str) -> Count {
