@@ -49,3 +49,12 @@ test "a narrow win is lost at just the number of comparisons that its p can't be
     finding => finding == if comparisons <= 7 { :worthwhile_gain } else { :inconclusive }
   )
 }
+
+test "there's no winner where the exact test's p is just too high" {
+  // Fisher's p is 2 * 100 / 19,960, which is 0.01002.
+  (many, few) = (variant(sample(0, 19_860), 199), variant(sample(1, 100)))
+  experiment = Experiment.new(if each(true, false) { [many, few] } else { [few, many] })
+  [row] = Readout.new(experiment, Criteria { min_gain: 0.0, confidence: 99.0 }).rows
+    else panic("there are two variants")
+  expect row.comparison.adjusted_p > 0.01 and row.finding == :inconclusive
+}
