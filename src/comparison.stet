@@ -32,6 +32,8 @@ pub type Comparison {
   // An interval is only on one side of zero if the counts are.
   claim if @interval.low > 0.0 { outsells(@variant, @control) }
   claim if @interval.high < 0.0 { outsells(@control, @variant) }
+  // Nor is it unless the corrected test rejects.
+  claim if @adjusted_p >= @correction.error_rate { @interval.low <= 0.0 <= @interval.high }
 
 pub spec fn outsells(a: Sample, b: Sample) -> Bool {
   a.purchases * b.visitors > b.purchases * a.visitors

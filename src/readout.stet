@@ -48,6 +48,12 @@ pub type Readout {
       and row.comparison.correction.error_rate == (100.0 - @criteria.confidence) / 100.0
   }
   claim every row in @rows { is_supported(row.finding.verdict, row.comparison, @criteria) }
+  // **No winner that its own test doesn't support.**
+  claim every row in @rows {
+    if row.finding.verdict != :undecided {
+      row.comparison.adjusted_p < (100.0 - @criteria.confidence) / 100.0
+    }
+  }
   // When the split passes, no verdict that an interval supports is held back.
   claim if not has_failed(@split) {
     every row in @rows {
