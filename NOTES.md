@@ -27,6 +27,7 @@
 6. A verdict never says more than the interval beside it does, and the reason beside it is true.
 7. The correction is for the real number of comparisons, or of the split's tests.
 8. The report names the confidence, the gain and the number of comparisons that were used.
+9. A page is never called better or worse unless its adjusted p is below what the confidence allows.
 
 ## Other rules
 - Columns may be in any order and any case, other columns are ignored, and cells are trimmed.

@@ -66,6 +66,7 @@ These are proved for every input on which the program finishes, whatever the C l
 | If the split fails, the report says so, every verdict in it is undecided, and the exit code isn't 0. The split that's checked is this experiment's own visitors and plan. | It takes each share's plain p as given. |
 | If the split passes, a verdict is better or worse just when its interval says so, and the reason beside it is true of that interval. The same interval is the one that's shown. | It's about the interval before it's rounded for printing. |
 | A page is only called better if it sold at a higher rate than the control, and worse if at a lower one. | It rests on checks, on every call, that an effect is within 100 points of zero and that a margin isn't negative. |
+| A page is only called better or worse if its adjusted p is below what the confidence allows, which is 0.05 at 95%. Otherwise its interval is stretched to reach zero, if it stopped short. | It takes the plain p as given. |
 | Small counts get the exact test, for both the split and the purchase rates, and the exact interval. None of those uses the normal curve. | That the exact formulas are right is only tested. |
 | Each adjusted p is its plain p times the real number of tests, or 1 if that's less, so it's never below the plain p. That holds for the split and for the comparisons. | It's about the p before it's rounded for printing. |
 | Each interval is worked out at the confidence that was asked for, corrected for the real number of comparisons. The report names that confidence, that number and the gain that was used. | Turning the corrected confidence into the interval's ends is only tested. |
@@ -76,7 +77,10 @@ These are proved for every input on which the program finishes, whatever the C l
 The values of the p-values and intervals are only tested: against plain enumeration, published
 intervals, and independent formulas in test/reference.py for 2 to 12 variants, with special cases up
 to 2^63 - 1 visitors. The exact interval is integrated numerically, and is within a thousandth of its
-width in those tests. Also only tested are the Purchases, Planned, Actual, Rate and Effect columns,
-that valid input gets a readout, the error messages, and which exit code each failure gets.
+width in those tests. That error can leave a page undecided although its adjusted p is low enough:
+by about 0.2% of the p at 95% with four comparisons, and by far more at 99.9999%.
+
+Also only tested are the Purchases, Planned, Actual, Rate and Effect columns, that valid input gets
+a readout, the error messages, and which exit code each failure gets.
 
 The C code runs in a sandbox, and the range of each of its answers is checked at run time.

@@ -27,7 +27,13 @@ pub type Comparison {
   claim @adjusted_p >= @p
   claim is_adjusted(@adjusted_p, @p, @correction.comparisons)
   // The interval is the corrected one for these counts, and **never narrower** than the plain one.
-  claim identical(@interval, corrected_interval(@control, @variant, @method, @correction))
+  claim identical(
+    @interval,
+    held_to_test(
+      corrected_interval(@control, @variant, @method, @correction),
+      @adjusted_p < @correction.error_rate,
+    ),
+  )
   claim covers(@interval, interval(@control, @variant, @method, @correction.plain))
   // An interval is only on one side of zero if the counts are.
   claim if @interval.low > 0.0 { outsells(@variant, @control) }
@@ -56,15 +62,29 @@ pub fn Comparison.new(control: Sample, variant: Sample, correction: Correction) 
   claim if has_small_count(control, variant) { Libm.erfc never called }
 
   outcome = significance.compare_rates(control, variant)
+  adjusted = adjusted_p(outcome.p, correction.comparisons)
+  corrected = corrected_interval(control, variant, outcome.method, correction)
   Comparison {
     control,
     variant,
     correction,
     method: outcome.method,
     p: outcome.p,
-    adjusted_p: adjusted_p(outcome.p, correction.comparisons),
-    interval: corrected_interval(control, variant, outcome.method, correction),
+    adjusted_p: adjusted,
+    interval: held_to_test(corrected, adjusted < correction.error_rate),
   }
+}
+
+// On paper an interval leaves out zero just when its test rejects. But its ends are found
+// numerically, and may stop just short of zero, so there the test decides.
+fn held_to_test(found: Interval, does_test_reject: Bool) -> Interval {
+  // It's never widened otherwise.
+  claim if does_test_reject or found.low <= 0.0 <= found.high { identical(result, found) }
+
+  if does_test_reject { return found }
+  if found.low > 0.0 { return Interval { ..found, low: 0.0 } }
+  if found.high < 0.0 { return Interval { ..found, high: 0.0 } }
+  found
 }
 
 pub type Effect = F64 where -1.0 <= it <= 1.0
