@@ -85,3 +85,15 @@ test p_text {
   0.04996   => "0.0500"
   1.0       => "1.0000"
 }
+
+test "an interval that just clears the gain is shown to clear it" {
+  lines = lines_for([variant(sample(300, 10_000)), variant(sample(400, 10_000))], min_gain: 0.491)
+  expect lines.has("page better it sells more, by enough to be worth having")
+  expect lines.has("page 4.000% +1.000 +0.492 +1.513 approximate 0.0001 0.0001")
+}
+
+test "a split that just fails is shown to be below the alarm level" {
+  lines = lines_for([variant(sample(0, 5165)), variant(sample(0, 4835))])
+  expect lines[0] == "Traffic split: FAILED, with an adjusted p below 0.001."
+  expect lines.has("page 5165 0 50.00% 51.65% approximate <0.0010")
+}
