@@ -97,3 +97,57 @@ test "a split that just fails is shown to be below the alarm level" {
   expect lines[0] == "Traffic split: FAILED, with an adjusted p below 0.001."
   expect lines.has("page 5165 0 50.00% 51.65% approximate <0.0010")
 }
+
+// The verdict and reason that someone would give from the printed numbers alone.
+fn wording_by_eye(low: F64, high: F64, gain: F64) -> Str {
+  if low > gain { return "better it sells more, by enough to be worth having" }
+  if high < 0.0 { return "worse it sells less" }
+  if high < gain { return "undecided any gain is too small to be worth having" }
+  if low > 0.0 { return "undecided it sells more, but perhaps not by enough" }
+  "undecided the counts allow both a loss and a worthwhile gain"
+}
+
+fn expect_words_match_numbers(variants: [Variant], gain: Points) {
+  (lines, others) = (lines_for(variants, gain), variants.size - 1)
+  effects = lines.last_items(2 * others + 2)
+  for at, verdict in lines.last_items(others) {
+    [low, high] = effects[at].words().list()[3..5].filter_map(word => word.to_float())
+      else panic("Low and High are numbers")
+    expect verdict == "page {wording_by_eye(low, high, gain)}"
+  }
+}
+
+type Sales = Int where 250 <= it <= 450
+type Digits = Int where 1 <= it <= 8
+
+test "the printed interval gives the printed verdict, however close the gain is to an end" (
+  sales: [Sales; 3],
+  digits: Digits,
+) {
+  variants = sales.map(purchases => variant(sample(purchases, 10_000)))
+  results = Readout.new(Experiment.new(variants), Criteria { min_gain: 0.0, confidence: 95.0 })
+  for row in results.rows {
+    for end in [row.comparison.interval.low, row.comparison.interval.high] {
+      gain = (100.0 * end.abs()).to_fixed(digits).to_float() else panic("it's a number")
+      expect_words_match_numbers(variants, gain)
+    }
+  }
+}
+
+test "it does too where an end passes zero" {
+  for purchases in 2800..3200 {
+    pages = [3000, purchases].map(count => variant(sample(count, 100_000)))
+    expect_words_match_numbers(pages, 0.0)
+  }
+}
+
+test "the printed p of a share says whether the split failed" {
+  for extra in 1600..1700 {
+    lines = lines_for([variant(sample(0, 500_000 + extra)), variant(sample(0, 500_000 - extra))])
+    row = lines.first_where(line => line.starts_with("page")) else panic("no table")
+    printed = row.words().last() else panic("no p")
+    p = printed.trim_prefix("<").to_float() else panic("it's a number")
+    is_below = p < 0.001 or (p == 0.001 and printed.starts_with("<"))
+    expect is_below == lines[0].contains("FAILED")
+  }
+}

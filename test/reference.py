@@ -132,14 +132,10 @@ def check(rows, gain, confidence):
         low, high = float(line[3]), float(line[4])
         check_lower_limit(method, (x1, n1, x0, n0), low, tail)
         check_lower_limit(method, (x0, n0, x1, n1), -high, tail)
-        if low != gain and high != 0:  # Otherwise the printed digits don't settle it.
-            wanted = "better" if low > gain else "worse" if high < 0 else "undecided"
-            assert verdict[1] == (wanted if is_sound else "undecided"), text
-        if not is_sound or not {low, high} & {0, gain}:
-            failed = "undecided the traffic split failed its check"
-            words = " ".join(verdict[1:])
-            assert words == (finding(low, high, gain) if is_sound else failed), text
-            wordings.add(words)
+        failed = "undecided the traffic split failed its check"
+        words = " ".join(verdict[1:])
+        assert words == (finding(low, high, gain) if is_sound else failed), text
+        wordings.add(words)
         seen.add((method, verdict[1] if is_sound else "split failed"))
     return seen
 
