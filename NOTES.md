@@ -43,5 +43,6 @@
 - With two variants the split is one test, and isn't corrected. With more, it's corrected for one
   test for each variant. `--confidence` doesn't change it.
 - `--confidence` is from 50 to 99.9999, so that 0.95 is refused and not misread.
-- Rates and effects have 2 decimals, or up to 13 if the narrowest interval needs them. Verdicts use
-  the unrounded values.
+- Rates and effects have 2 decimals, or up to 13 if the narrowest interval needs them, or if rounding
+  would make an interval seem to give another verdict or reason. Verdicts use the unrounded values.
+- A share's adjusted p that's just under 0.001 is printed as <0.0010.

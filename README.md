@@ -64,7 +64,7 @@ These are proved for every input on which the program finishes, whatever the C l
 | Proved | Where the proof stops |
 |-|-|
 | If the split fails, the report says so, every verdict in it is undecided, and the exit code isn't 0. The split that's checked is this experiment's own visitors and plan. | It takes each share's plain p as given. |
-| If the split passes, a verdict is better or worse just when its interval says so, and the reason beside it is true of that interval. The same interval is the one that's shown. | It's about the interval before it's rounded for printing. |
+| If the split passes, a verdict is better or worse just when its interval says so, and the reason beside it is true of that interval. The same interval is the one that's shown. | It's about the interval before it's rounded. That enough decimals are printed to show it is only tested. |
 | A page is only called better if it sold at a higher rate than the control, and worse if at a lower one. | It rests on checks, on every call, that an effect is within 100 points of zero and that a margin isn't negative. |
 | A page is only called better or worse if its adjusted p is below what the confidence allows, which is 0.05 at 95%. Otherwise its interval is stretched to reach zero, if it stopped short. | It takes the plain p as given. |
 | Small counts get the exact test, for both the split and the purchase rates, and the exact interval. None of those uses the normal curve. | That the exact formulas are right is only tested. |

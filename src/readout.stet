@@ -107,17 +107,17 @@ pub fn Readout.new(experiment: Experiment, criteria: Criteria) -> Readout {
   var rows = List<Row>()
   for variant in others {
     evidence = Comparison.new(control.sample, variant.sample, correction)
-    finding = judge(is_split_sound, evidence, criteria.min_gain / 100.0)
+    finding = judge(is_split_sound, evidence.interval, criteria.min_gain / 100.0)
     rows.push(Row { name: variant.name, comparison: evidence, finding })
   }
 
   Readout { experiment, criteria, split: check, rows }
 }
 
-fn judge(is_split_sound: Bool, evidence: Comparison, min_gain: F64) -> Finding {
+// The interval and the gain have to be in the same unit.
+pub fn judge(is_split_sound: Bool, interval: Interval, min_gain: F64) -> Finding {
   if not is_split_sound { return :split_failed }
 
-  interval = evidence.interval
   if interval.low > min_gain { return :worthwhile_gain }
   if interval.high < 0.0 { return :loss }
   if interval.high < min_gain { return :too_little_gain }

@@ -1,7 +1,7 @@
 // Lays out a readout for people to read. Names only appear in tables, which make them safe to
 // print.
 import unicode { Align }
-import ./comparison { Comparison, outsells }
+import ./comparison { Comparison, Interval, outsells }
 import ./experiment { Experiment, Sample }
 import ./probability { Probability }
 import ./readout { Finding, Readout }
@@ -70,7 +70,7 @@ fn traffic_rows(experiment: Experiment, check: SplitCheck) -> List<List<Text>> {
   claim every at, share in check.shares {
     result[at + 1] is [_, _, _, _, _, method, adjusted_p]
       and method == share.plain.method.name
-      and adjusted_p == p_text(share.adjusted_p)
+      and adjusted_p == share_p_text(share.adjusted_p)
   }
 
   var rows: List<List<Text>> = [
@@ -85,7 +85,7 @@ fn traffic_rows(experiment: Experiment, check: SplitCheck) -> List<List<Text>> {
       percent(variant.weight, experiment.total_weight, 2),
       percent(variant.sample.visitors, experiment.total.visitors, 2),
       check.shares[at].plain.method.name,
-      p_text(check.shares[at].adjusted_p),
+      share_p_text(check.shares[at].adjusted_p),
     ])
   }
 
@@ -214,7 +214,7 @@ table reason(finding: Finding) -> Str {
 type Places = Int where 2 <= it <= 13
 
 // Enough to show two digits of the narrowest interval's width, so that rare purchases don't read
-// as zero.
+// as zero, and enough that the printed intervals give the same findings as the real ones.
 fn decimal_places(results: Readout) -> Places {
   var places: Places = 2
   for row in results.rows {
@@ -222,7 +222,22 @@ fn decimal_places(results: Readout) -> Places {
     while places < 13 and width * F64(10).powi(places) < 10.0 { places += 1 }
   }
 
+  while places < 13 and not shows_findings(results, places) { places += 1 }
+
   places
+}
+
+fn shows_findings(results: Readout, places: Places) -> Bool {
+  is_split_sound = results.split.has_passed()
+  results.rows.all(row => {
+    real = row.comparison.interval
+    shown = Interval { low: as_printed(real.low, places), high: as_printed(real.high, places) }
+    readout.judge(is_split_sound, shown, results.criteria.min_gain) == row.finding
+  })
+}
+
+fn as_printed(effect: F64, places: Places) -> F64 {
+  points(effect, places).to_float() else panic("an interval's ends are finite")
 }
 
 fn points(effect: F64, places: Places) -> Text {
@@ -232,6 +247,12 @@ fn points(effect: F64, places: Places) -> Text {
 
 fn p_text(p: Probability) -> Text {
   if p < 0.0001 { "<0.0001" } else { p.to_fixed(4) }
+}
+
+// A p that fails the split isn't rounded up to one that would pass.
+fn share_p_text(p: Probability) -> Text {
+  text = p_text(p)
+  if p < split.alarm_level and text == p_text(split.alarm_level) { "<{text}" } else { text }
 }
 
 fn rate_text(sample: Sample, places: Places) -> Text {

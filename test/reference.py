@@ -98,7 +98,10 @@ def check(rows, gain, confidence):
     assert criteria[1][:-1] == stated.split() and criteria[2][-1] == f"{gain}.", text
 
     def check_p(printed, p):
-        assert p < 0.0001 if printed == "<0.0001" else abs(float(printed) - p) < 0.000051, (text, p)
+        if printed.startswith("<"):
+            assert p < float(printed[1:]), (text, p)
+        if printed != "<0.0001":
+            assert abs(float(printed.lstrip("<")) - p) < 0.000051, (text, p)
 
     total, whole = sum(row[0] for row in rows), sum(row[2] for row in rows)
     assert traffic[-1][:2] == ["Total", str(total)]
