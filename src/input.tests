@@ -90,3 +90,6 @@ test "a spreadsheet's total row is refused, wherever it is" {
 }
 
 expect refusal("{header}show total,1,0,1\ntotal first,1,0,1") == "accepted"
+
+// Right-to-left spreadsheets put this mark beside Latin text, and the report leaves it out.
+expect parse("{header}new,1,0,1\ncontrol\u{200e},2,0,1").variants[0].sample.visitors == 2
