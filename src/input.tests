@@ -93,3 +93,16 @@ expect refusal("{header}show total,1,0,1\ntotal first,1,0,1") == "accepted"
 
 // Right-to-left spreadsheets put this mark beside Latin text, and the report leaves it out.
 expect parse("{header}new,1,0,1\ncontrol\u{200e},2,0,1").variants[0].sample.visitors == 2
+
+test "no invisible character changes what a name means" {
+  for code in u32(0)..0x110000 {
+    mark = Char.of(code) else continue
+    if not unicode.is_default_ignorable(mark) { continue }
+
+    experiment = parse("{header}new,1,0,1\n{mark} con{mark}trol,2,0,1")
+    expect experiment.variants[0].sample.visitors == 2
+    expect refusal("{header}a,1,0,1\na{mark},1,0,1").ends_with("is listed twice")
+    expect refusal("{header}Total{mark},1,0,1").ends_with("so leave that row out")
+    expect refusal("{header}{mark},1,0,1") == "line 2: the variant has no name"
+  }
+}
