@@ -31,8 +31,9 @@
 
 ## Other rules
 - Columns may be in any order and any case, other columns are ignored, and cells are trimmed.
-- Two names that differ only in case are the same variant, and a repeated variant is refused, not
-  added up. The control is printed first, and the rest keep their order.
+- Two names that differ only in case, or in invisible characters, are the same variant, and a
+  repeated variant is refused, not added up. The control is printed first, and the rest keep their
+  order.
 - A row named Total, Totals or Grand Total, in any case, is refused.
 - Counts are whole numbers with no separators, and visitors have to add up to at most 2^63 - 1.
 - A split is above zero, with at most 9 decimals and no % sign, and the splits have to add up to at

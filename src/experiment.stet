@@ -26,7 +26,17 @@ pub type Name = Text where not is_name_of_sum(it)
 
 const names_of_sums: List<Text> = ["total", "totals", "grand total"]
 
-fn is_name_of_sum(name: Str) -> Bool { names_of_sums.has(unicode.name_key(name)) }
+fn is_name_of_sum(name: Str) -> Bool { names_of_sums.has(name_key(name)) }
+
+// Names that only differ in case, or in characters that can't be seen, have the same key.
+pub fn name_key(name: Str) -> Text {
+  var visible = ""
+  for char in name.chars {
+    if not unicode.is_default_ignorable(char) { visible.push_char(char) }
+  }
+
+  unicode.name_key(visible)
+}
 
 pub data Variant { name: Name, sample: Sample, weight: Weight }
 

@@ -1,7 +1,7 @@
 // Reads an experiment from CSV, with one row for each variant.
 import csv
 import unicode
-import ./experiment { Count, Experiment, Name, Sample, Variant, Weight }
+import ./experiment { Count, Experiment, Name, Sample, Variant, Weight, name_key }
 
 pub data Invalid { message: Text }
 
@@ -20,7 +20,7 @@ pub fn parse(text: Str) -> Experiment {
   var variants = read_variants(text) catch csv.ParseError(e) { fail Invalid { message: "{e}" } }
 
   // Exports are often sorted by name, and comparing with the wrong row would reverse the verdicts.
-  if variants.find_where(variant => unicode.name_key(variant.name) == "control") is some(at) {
+  if variants.find_where(variant => name_key(variant.name) == "control") is some(at) {
     control = variants.remove(at)
     variants.insert(0, control)
   }
@@ -53,7 +53,7 @@ fn read_rows(edit reader: csv.Reader) -> List<Variant> {
   var variants = List<Variant>(), names = Set<Text>()
   while reader.next() {
     variant = read_variant(reader)
-    if not names.add(unicode.name_key(variant.name)) {
+    if not names.add(name_key(variant.name)) {
       fail invalid_row(reader, "{variant.name} is listed twice")
     }
 
@@ -86,7 +86,7 @@ fn read_variant(row: csv.Reader) -> Variant {
 
 fn read_name(row: csv.Reader) -> Name {
   name = cell(row, "variant")
-  if name.is_empty() { fail invalid_row(row, "the variant has no name") }
+  if name_key(name).is_empty() { fail invalid_row(row, "the variant has no name") }
 
   Name.of(name) else fail invalid_row(row, "{name} is a name for a sum, so leave that row out")
 }
