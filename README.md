@@ -71,7 +71,7 @@ These are proved for every input on which the program finishes, whatever the C l
 | Each adjusted p is its plain p times the real number of tests, or 1 if that's less, so it's never below the plain p. That holds for the split and for the comparisons. | It's about the p before it's rounded for printing. |
 | Each interval is worked out at the confidence that was asked for, corrected for the real number of comparisons. The report names that confidence, that number and the gain that was used. | Turning the corrected confidence into the interval's ends is only tested. |
 | Correcting never narrows an interval. An exact one can only grow, and an approximate one is joined with the uncorrected interval on every call. | The uncorrected interval is the one that this program's own formulas give. |
-| Every row that the CSV reader gives is counted once, with the visitors and purchases in its own cells. The Visitors column has those counts and their exact sum. | Reading the file, cutting it into cells, reading the planned split and choosing the control are only tested. |
+| Every row that the CSV reader gives is counted once, with the name, visitors and purchases in its own cells. The Visitors column has those counts and their exact sum. | Reading the file, cutting it into cells, reading the planned split, spotting a total row and choosing the control are only tested. |
 | The report is its five sections and nothing else. It's about the input and the options that were given, and no other readout is printed. | Rounding numbers and lining cells up are only tested. |
 
 The values of the p-values and intervals are only tested: against plain enumeration, published

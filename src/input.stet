@@ -64,9 +64,10 @@ fn read_rows(edit reader: csv.Reader) -> List<Variant> {
 }
 
 fn read_variant(row: csv.Reader) -> Variant {
-  // **Each count is the number in its own column.**
+  // **The name and each count are the ones in their own columns.**
   claim if succeeds {
-    cell(row, "visitors").to_int() == result.sample.visitors
+    cell(row, "variant") == result.name
+      and cell(row, "visitors").to_int() == result.sample.visitors
       and cell(row, "purchases").to_int() == result.sample.purchases
   }
 
