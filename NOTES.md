@@ -11,7 +11,16 @@
   winner, so every variant is undecided.
 - **May correcting the split's tests let a winner be named?** It does today. A share whose plain p is
   0.0005 passes among three variants, since its adjusted p is 0.0015. "Never looks stronger" is taken
-  to be about each test's own evidence, which here is the evidence against the split.
+  to be about each test's own evidence, which here is the evidence against the split. For example,
+  10289, 9855 and 9856 visitors on an equal plan pass, and would fail uncorrected. Without the
+  correction, false alarms would grow with the number of variants.
+- **Should the split also be tested as a whole?** Today each share is tested alone, so several that
+  are all a little off can pass. 10310, 9690, 10310 and 9690 visitors on an equal plan pass, and a
+  winner can be named, though a chi-square test of all four gives a p of 0.00000002. Adding that test
+  would catch it, but it needs an exact version for small counts, and a share of the 0.001.
+- **Should a control under another name be recognized?** With no row named just control, it's the
+  first row. So in a file sorted by name, "B" is the baseline for "Control group" or "Original". The
+  report says that effects are against the first row. An option could name the control.
 - **Should a row that equals the sum of the others be refused, whatever its name?** Today only the
   usual names for a total are. One named All or Summe is read as a variant: it doubles the totals,
   passes the split's check, and is the control if it's first and no row is named control. Going by
@@ -30,7 +39,8 @@
 9. A page is never called better or worse unless its adjusted p is below what the confidence allows.
 
 ## Other rules
-- Columns may be in any order and any case, other columns are ignored, and cells are trimmed.
+- Columns may be in any order and any case, other columns are ignored, and cells are trimmed. Two
+  columns with the same heading are refused, even if neither is used.
 - Two names that differ only in case, or in invisible characters, are the same variant, and a
   repeated variant is refused, not added up. The control is printed first, and the rest keep their
   order.

@@ -20,8 +20,8 @@ pub fn Sample.opposite(self) -> Sample {
   Sample { visitors: @visitors, purchases: @visitors - @purchases }
 }
 
-// **A total row is never a variant.** It would count each visitor twice and still pass the split's
-// check, and the report would have two totals.
+// **No variant is named as a total.** A total row would count each visitor twice and still pass the
+// split's check, and the report would have two totals.
 pub type Name = Text where not is_name_of_sum(it)
 
 const names_of_sums: List<Text> = ["total", "totals", "grand total"]
