@@ -52,6 +52,10 @@ fn read_rows(edit reader: csv.Reader) -> List<Variant> {
 
   var variants = List<Variant>(), names = Set<Text>()
   while reader.next() {
+    // The prover can find these by itself, but only by a long search.
+    invariant csv.Reader.next.calls.size == variants.size
+    invariant read_variant.calls.map(call => call.result) == variants.map(variant => some(variant))
+
     variant = read_variant(reader)
     if not names.add(name_key(variant.name)) {
       fail invalid_row(reader, "{variant.name} is listed twice")
