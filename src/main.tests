@@ -78,3 +78,39 @@ test "output that's lost exits with 3" with scenarios {
     expect process.wait_for_exit(1m) == 3
   })
 }
+
+test "a split fails as a whole, though each of its shares passes" with scenarios {
+  rows = "control,10311,300,1\nb,9689,400,1\nc,10309,310,1\nd,9691,290,1\n"
+  stdout = """
+    Traffic split: FAILED, with a whole-split p below 0.001.
+    Visitors weren't divided as planned, so don't rely on the effects below.
+    Whole split: chi-square p <0.0001
+
+    Variant  Visitors  Purchases  Planned  Actual  Split test   Adjusted p
+    control     10311        300   25.00%  25.78%  approximate      0.0013
+    b            9689        400   25.00%  24.22%  approximate      0.0013
+    c           10309        310   25.00%  25.77%  approximate      0.0014
+    d            9691        290   25.00%  24.23%  approximate      0.0014
+    Total       40000       1300
+
+    Effects are in percentage points, against the first row.
+    Intervals: 95% confidence, corrected for 3 comparisons.
+    Smallest gain worth having: 0.2.
+
+    Variant   Rate  Effect    Low   High  Test               p  Adjusted p
+    control  2.91%
+    b        4.13%   +1.22  +0.60  +1.85  approximate  <0.0001     <0.0001
+    c        3.01%   +0.10  -0.47  +0.67  approximate   0.6793      1.0000
+    d        2.99%   +0.08  -0.49  +0.66  approximate   0.7289      1.0000
+
+    Variant  Verdict    Why
+    b        undecided  the traffic split failed its check
+    c        undecided  the traffic split failed its check
+    d        undecided  the traffic split failed its check
+
+    """
+  with_tool(() => {
+    expect run_command("--min-gain 0.2", input: header + rows)
+      == CommandResult { exit_code: 1, stdout }
+  })
+}
