@@ -1,3 +1,4 @@
+import random
 import ./experiment { Count, Weight }
 import ./helpers { is_close, sample, variant }
 
@@ -36,4 +37,33 @@ test "more variants are corrected for one test each" {
   plain = 2.0 * (1.0 - 1.0 / F64(count)).powi(20 * (count - 1))
   expect is_close(split.shares[0].plain.p, plain)
   expect is_close(split.shares[0].adjusted_p, F64(count) * plain)
+}
+
+// From tables: chi-square is above these with a chance of 0.001, at 2 to 7 degrees of freedom.
+const critical_values = [
+  13.81551056, 16.2662362, 18.46682695, 20.51500565, 22.45774448, 24.32188635,
+]
+
+// A plan for 3 to 8 variants, each of which misses its large count by up to 3% or so.
+fn uneven_traffic(edit rng: random.Rng) -> List<(Count, Weight)> {
+  List.filled_by(3 + rng.below(6), _ => {
+    weight = 1 + rng.below(3)
+    (10_000 * weight + rng.below(701) - 350, weight)
+  })
+}
+
+test "a split passes just when each share and the whole are near enough to the plan" (seed: u32) {
+  var rng = random.new(seed)
+  for _ in 0..20 {
+    traffic = uneven_traffic(edit rng)
+    per_weight = F64(traffic.sum(pair => pair.0)) / F64(traffic.sum(pair => pair.1))
+    chi_square = traffic.sum(((visitors, weight)) => {
+      planned = per_weight * F64(weight)
+      (F64(visitors) - planned).powi(2) / planned
+    })
+
+    split = check_of(traffic)
+    is_each_near = split.shares.all(share => share.adjusted_p >= 0.001)
+    expect split.has_passed() == (is_each_near and chi_square <= critical_values[traffic.size - 3])
+  }
 }
