@@ -14,10 +14,6 @@
   to be about each test's own evidence, which here is the evidence against the split. For example,
   10289, 9855 and 9856 visitors on an equal plan pass, and would fail uncorrected. Without the
   correction, false alarms would grow with the number of variants.
-- **Should the split also be tested as a whole?** Today each share is tested alone, so several that
-  are all a little off can pass. 10310, 9690, 10310 and 9690 visitors on an equal plan pass, and a
-  winner can be named, though a chi-square test of all four gives a p of 0.00000002. Adding that test
-  would catch it, but it needs an exact version for small counts, and a share of the 0.001.
 - **Should a control under another name be recognized?** With no row named just control, it's the
   first row. So in a file sorted by name, "B" is the baseline for "Control group" or "Original". The
   report says that effects are against the first row. An option could name the control.
@@ -27,8 +23,9 @@
   the numbers would also refuse a real 50,25,25 experiment whose counts happened to add up.
 
 ## Rules that must always hold
-1. No winner is named when the traffic split fails its check.
-2. Small counts always get the exact test.
+1. No page is called better or worse when either check of the split fails. A share that fails always
+   fails the split, whatever the whole split's p.
+2. Small counts always get the exact test, and never an approximate one, the chi-square included.
 3. Correcting for several comparisons never makes a result look stronger.
 4. Reported visitor totals equal the input exactly.
 5. A page that didn't sell at a higher rate is never called better, and one that didn't sell at a
@@ -56,4 +53,4 @@
 - `--confidence` is from 50 to 99.9999, so that 0.95 is refused and not misread.
 - Rates and effects have 2 decimals, or up to 13 if the narrowest interval needs them, or if rounding
   would make an interval seem to give another verdict or reason. Verdicts use the unrounded values.
-- A share's adjusted p that's just under 0.001 is printed as <0.0010.
+- A share's adjusted p, or the whole split's p, that's just under 0.001 is printed as <0.0010.

@@ -13,6 +13,7 @@ the program.
     big-button,9950,310,25
     $ tmp/main --min-gain 0.5 examples/checkout.csv
     Traffic split: passed
+    Whole split: chi-square p 0.7788
 
     Variant     Visitors  Purchases  Planned  Actual  Split test   Adjusted p
     control        20000        600   50.00%  50.00%  approximate      1.0000
@@ -54,16 +55,25 @@ buy on either page of a comparison, or, for the split, get or not get a variant.
 | Its purchase rate against the control's | Fisher's exact test | pooled z test |
 | The interval for the difference | melded interval, which matches Fisher's test | Mee's score interval, which matches the z test |
 
-Each p is twice the smaller tail, and is worked out with glibc's `lgamma` or `erfc`. Bonferroni's
-correction applies to the p-values and the intervals. The split fails if any variant's share has an
-adjusted p below 0.001.
+Each of these p-values is twice the smaller tail, and is worked out with glibc's `lgamma` or `erfc`.
+Bonferroni's correction applies to them and to the intervals.
+
+With three or more variants, the whole split is also tested, by Pearson's chi-square of the visitors
+against the plan, with one degree of freedom fewer than there are variants. That test isn't
+corrected, and doesn't count in the shares' correction. The split fails if its p is below 0.001, or
+if any variant's share has an adjusted p below 0.001. This has two limits:
+
+- Either check can raise a false alarm, so up to about 0.002 of sound splits fail.
+- If any share gets the exact test, the whole split isn't tested, and the shares alone decide. Then
+  several shares that are each a little off can still pass.
 
 ## What's proved, and what's tested
 These are proved for every input on which the program finishes, whatever the C library answers.
 
 | Proved | Where the proof stops |
 |-|-|
-| If the split fails, the report says so, every verdict in it is undecided, and the exit code isn't 0. The split that's checked is this experiment's own visitors and plan. | It takes each share's plain p as given. |
+| If a share or the whole split fails, the report says so, every verdict in it is undecided, and the exit code isn't 0. The split that's checked is this experiment's own visitors and plan. | It takes each share's plain p, and the whole split's p, as given. |
+| The whole split is tested just when there are three or more variants and no share's counts are small. Its p isn't corrected. | Working out that p, and the line that shows it, are only tested. |
 | If the split passes, a verdict is better or worse just when its interval says so, and the reason beside it is true of that interval. The same interval is the one that's shown. | It's about the interval before it's rounded. That enough decimals are printed to show it is only tested. |
 | A page is only called better if it sold at a higher rate than the control, and worse if at a lower one. | It rests on checks, on every call, that an effect is within 100 points of zero and that a margin isn't negative. |
 | A page is only called better or worse if its adjusted p is below what the confidence allows, which is 0.05 at 95%. Otherwise its interval is stretched to reach zero, if it stopped short. | It takes the plain p as given. |

@@ -11,6 +11,7 @@ fn with_tool(scene: fn()) {
 test "a file and standard input give the same readout" with scenarios {
   stdout = """
     Traffic split: passed
+    Whole split: chi-square p 0.7788
 
     Variant     Visitors  Purchases  Planned  Actual  Split test   Adjusted p
     control        20000        600   50.00%  50.00%  approximate      1.0000
@@ -112,5 +113,100 @@ test "a split fails as a whole, though each of its shares passes" with scenarios
   with_tool(() => {
     expect run_command("--min-gain 0.2", input: header + rows)
       == CommandResult { exit_code: 1, stdout }
+  })
+}
+
+test "the whole split's test doesn't count in the shares' correction" with scenarios {
+  rows = "control,10289,300,1\nb,9855,400,1\nc,9856,310,1\n"
+  stdout = """
+    Traffic split: passed
+    Whole split: chi-square p 0.0019
+
+    Variant  Visitors  Purchases  Planned  Actual  Split test   Adjusted p
+    control     10289        300   33.33%  34.30%  approximate      0.0012
+    b            9855        400   33.33%  32.85%  approximate      0.2273
+    c            9856        310   33.33%  32.85%  approximate      0.2334
+    Total       30000       1010
+
+    Effects are in percentage points, against the first row.
+    Intervals: 95% confidence, corrected for 2 comparisons.
+    Smallest gain worth having: 0.2.
+
+    Variant   Rate  Effect    Low   High  Test               p  Adjusted p
+    control  2.92%
+    b        4.06%   +1.14  +0.57  +1.73  approximate  <0.0001     <0.0001
+    c        3.15%   +0.23  -0.31  +0.78  approximate   0.3419      0.6837
+
+    Variant  Verdict    Why
+    b        better     it sells more, by enough to be worth having
+    c        undecided  the counts allow both a loss and a worthwhile gain
+
+    """
+  with_tool(() => {
+    expect run_command("--min-gain 0.2", input: header + rows) == CommandResult { stdout }
+  })
+}
+
+test "when both checks fail, the first line is about the shares" with scenarios {
+  rows = "control,20600,600,50\nb,9700,400,25\nc,9700,310,25\n"
+  stdout = """
+    Traffic split: FAILED, with an adjusted p below 0.001.
+    Visitors weren't divided as planned, so don't rely on the effects below.
+    Whole split: chi-square p <0.0001
+
+    Variant  Visitors  Purchases  Planned  Actual  Split test   Adjusted p
+    control     20600        600   50.00%  51.50%  approximate     <0.0001
+    b            9700        400   25.00%  24.25%  approximate      0.0016
+    c            9700        310   25.00%  24.25%  approximate      0.0016
+    Total       40000       1310
+
+    Effects are in percentage points, against the first row.
+    Intervals: 95% confidence, corrected for 2 comparisons.
+    Smallest gain worth having: 0.2.
+
+    Variant   Rate  Effect    Low   High  Test               p  Adjusted p
+    control  2.91%
+    b        4.12%   +1.21  +0.70  +1.75  approximate  <0.0001     <0.0001
+    c        3.20%   +0.28  -0.18  +0.78  approximate   0.1778      0.3555
+
+    Variant  Verdict    Why
+    b        undecided  the traffic split failed its check
+    c        undecided  the traffic split failed its check
+
+    """
+  with_tool(() => {
+    expect run_command("--min-gain 0.2", input: header + rows)
+      == CommandResult { exit_code: 1, stdout }
+  })
+}
+
+test "one small share leaves the whole split untested" with scenarios {
+  rows = "control,9980,300,499\nb,9982,410,499\ncanary,38,1,2\n"
+  stdout = """
+    Traffic split: passed
+    Whole split: not tested, since some counts are small
+
+    Variant  Visitors  Purchases  Planned  Actual  Split test   Adjusted p
+    control      9980        300   49.90%  49.90%  approximate      1.0000
+    b            9982        410   49.90%  49.91%  approximate      1.0000
+    canary         38          1    0.20%   0.19%  exact            1.0000
+    Total       20000        711
+
+    Effects are in percentage points, against the first row.
+    Intervals: 95% confidence, corrected for 2 comparisons.
+    Smallest gain worth having: 0.2.
+
+    Variant   Rate  Effect    Low    High  Test               p  Adjusted p
+    control  3.01%
+    b        4.11%   +1.10  +0.52   +1.69  approximate  <0.0001     <0.0001
+    canary   2.63%   -0.37  -3.10  +12.65  exact         1.0000      1.0000
+
+    Variant  Verdict    Why
+    b        better     it sells more, by enough to be worth having
+    canary   undecided  the counts allow both a loss and a worthwhile gain
+
+    """
+  with_tool(() => {
+    expect run_command("--min-gain 0.2", input: header + rows) == CommandResult { stdout }
   })
 }

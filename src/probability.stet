@@ -19,6 +19,24 @@ pub fn Cell.excess(self) -> F64 {
 // The chance that a normal variable is at least this many standard deviations above its mean.
 pub fn normal_tail(z: F64) -> Probability { Libm.erfc(z / F64(2).sqrt()) / 2.0 }
 
+// The chance that a chi-square variable with these degrees of freedom is at least `statistic`. With
+// one degree it's the square of a normal variable, and every two more add a term. The terms are
+// worked out as logs, since their factors overflow when there are many degrees.
+pub fn chi_square_tail(statistic: F64, degrees: Int) -> Probability {
+  require statistic >= 0.0, degrees >= 1
+
+  if statistic == 0.0 { return 1.0 }
+
+  half = statistic / 2.0
+  var tail = if degrees % 2 == 1 { 2.0 * normal_tail(statistic.sqrt()) } else { 0.0 }
+  for degrees_so_far in degrees % 2..degrees by 2 {
+    power = F64(degrees_so_far) / 2.0
+    tail += (power * half.ln() - half - Libm.lgamma(power + 1.0)).exp()
+  }
+
+  min(tail, 1.0)  // Rounding can carry a sum that's nearly 1 just past it.
+}
+
 // The chance of exactly this division of the trials between two cells.
 pub fn binomial_chance(cell: Cell, rest: Cell) -> F64 {
   (factorial_remainder(cell.trials) + log_poisson(cell) + log_poisson(rest)).exp()

@@ -6,6 +6,23 @@ expect is_close(normal_tail(1.959963984540054), 0.025)
 expect is_close(normal_tail(-1.959963984540054), 0.975)
 expect is_close(normal_tail(10.0), 7.619853024160526e-24)
 
+expect chi_square_tail(0.0, each(1..6)) == 1.0
+expect chi_square_tail(1e30, each(1..6)) == 0.0
+expect is_close(chi_square_tail(1e-30, each(1..6)), 1.0)
+
+test "chi-square's published values for 0.001 leave that much, to their last digit" {
+  (degrees, value) =
+    each((1, 10.828), (2, 13.816), (3, 16.266), (10, 29.588), (25, 52.62), (100, 149.449))
+  expect chi_square_tail(value + 0.0005, degrees) < 0.001 < chi_square_tail(value - 0.0005, degrees)
+}
+
+test "with very many degrees, chi-square's cube root is normal" {
+  (degrees, z) = (each(10_000, 10_001), each(-3.0, 0.0, 3.0))
+  variance = 2.0 / (9.0 * F64(degrees))
+  statistic = F64(degrees) * (1.0 - variance + z * variance.sqrt()).powi(3)
+  expect (chi_square_tail(statistic, degrees) - normal_tail(z)).abs() < 2e-6
+}
+
 test "lgamma and Stirling's series both give n!" {
   var log_factorial = 0.0
   for count in 1..=2 * stirling_from {

@@ -5,7 +5,7 @@ import ./comparison { Comparison, Interval, outsells }
 import ./experiment { Experiment, Sample }
 import ./probability { Probability }
 import ./readout { Finding, Readout }
-import ./split { SplitCheck, has_failed, is_check_of }
+import ./split { SplitCheck, WholeTest, has_failed, has_failed_share, is_check_of }
 
 const traffic_columns: List<Align> = [:left, :right, :right, :right, :right, :left, :right]
 const effect_columns: List<Align> = [:left, :right, :right, :right, :right, :left, :right, :right]
@@ -36,16 +36,32 @@ pub fn render(results: Readout) -> Text {
 
 fn split_summary(check: SplitCheck) -> Text {
   claim result.starts_with(
-    if has_failed(check) { "Traffic split: FAILED" } else { "Traffic split: passed\n" }
+    if has_failed_share(check) {
+      "Traffic split: FAILED, with an adjusted p"
+    } else if has_failed(check) {
+      "Traffic split: FAILED, with a whole-split p"
+    } else {
+      "Traffic split: passed\n"
+    }
   )
 
-  if check.has_passed() { return "Traffic split: passed\n" }
+  whole = whole_split_line(check.whole)
+  if check.has_passed() { return "Traffic split: passed\n{whole}" }
 
+  failed_p = if check.have_shares_passed() { "a whole-split p" } else { "an adjusted p" }
   """
-    Traffic split: FAILED, with an adjusted p below {split.alarm_level}.
+    Traffic split: FAILED, with {failed_p} below {split.alarm_level}.
     Visitors weren't divided as planned, so don't rely on the effects below.
-
+    {whole}
     """
+}
+
+fn whole_split_line(whole: WholeTest) -> Text {
+  match whole {
+    :chi_square(p) => "Whole split: chi-square p {split_p_text(p)}\n"
+    :small_counts => "Whole split: not tested, since some counts are small\n"
+    :two_variants => ""
+  }
 }
 
 fn traffic_rows(experiment: Experiment, check: SplitCheck) -> List<List<Text>> {
@@ -70,7 +86,7 @@ fn traffic_rows(experiment: Experiment, check: SplitCheck) -> List<List<Text>> {
   claim every at, share in check.shares {
     result[at + 1] is [_, _, _, _, _, method, adjusted_p]
       and method == share.plain.method.name
-      and adjusted_p == share_p_text(share.adjusted_p)
+      and adjusted_p == split_p_text(share.adjusted_p)
   }
 
   var rows: List<List<Text>> = [
@@ -85,7 +101,7 @@ fn traffic_rows(experiment: Experiment, check: SplitCheck) -> List<List<Text>> {
       percent(variant.weight, experiment.total_weight, 2),
       percent(variant.sample.visitors, experiment.total.visitors, 2),
       check.shares[at].plain.method.name,
-      share_p_text(check.shares[at].adjusted_p),
+      split_p_text(check.shares[at].adjusted_p),
     ])
   }
 
@@ -250,7 +266,7 @@ fn p_text(p: Probability) -> Text {
 }
 
 // A p that fails the split isn't rounded up to one that would pass.
-fn share_p_text(p: Probability) -> Text {
+fn split_p_text(p: Probability) -> Text {
   text = p_text(p)
   if p < split.alarm_level and text == p_text(split.alarm_level) { "<{text}" } else { text }
 }

@@ -98,6 +98,13 @@ test "a split that just fails is shown to be below the alarm level" {
   expect lines.has("page 5165 0 50.00% 51.65% approximate <0.0010")
 }
 
+test "so is a whole split that just fails" {
+  // Chi-square is 16.32, and the limit is 16.27.
+  lines = lines_for([10_202, 9798, 10_202, 9798].map(visitors => variant(sample(0, visitors))))
+  expect lines[0] == "Traffic split: FAILED, with a whole-split p below 0.001."
+  expect lines[2] == "Whole split: chi-square p <0.0010"
+}
+
 // The verdict and reason that someone would give from the printed numbers alone.
 fn wording_by_eye(low: F64, high: F64, gain: F64) -> Str {
   if low > gain { return "better it sells more, by enough to be worth having" }

@@ -1,5 +1,5 @@
 // Two-sided tests, each of which picks an exact or an approximate method to suit its counts.
-import ./experiment { Count, Sample, Weight }
+import ./experiment { Count, Experiment, Sample, Weight }
 import ./libm { Libm }
 import ./probability { Cell, Probability }
 
@@ -61,7 +61,7 @@ pub fn compare_rates(control: Sample, variant: Sample) -> Significance {
     return Significance { method: :exact, p: both_tails(tail) }
   }
 
-  Significance { method: :approximate, p: pearson([a, b, c, d]) }
+  Significance { method: :approximate, p: pearson([a, b, c, d], 1) }
 }
 
 // Tests whether a variant got its planned share of all the visitors, by the exact binomial test or
@@ -87,7 +87,29 @@ pub fn compare_share(
     return ShareTest { visitors, total, weight, total_weight, method: :exact, p: both_tails(tail) }
   }
 
-  ShareTest { visitors, total, weight, total_weight, method: :approximate, p: pearson([own, rest]) }
+  p = pearson([own, rest], 1)
+  ShareTest { visitors, total, weight, total_weight, method: :approximate, p }
+}
+
+// Tests all the variants' visitors against the plan at once, by Pearson's chi-square.
+pub fn compare_split(experiment: Experiment) -> Probability {
+  // **Small counts never get this test,** which is approximate.
+  proved require every variant in experiment.variants {
+    not has_small_share(
+      variant.sample.visitors, experiment.total.visitors, variant.weight, experiment.total_weight,
+    )
+  }
+
+  var cells = experiment.variants.map(variant => Cell {
+    observed: variant.sample.visitors,
+    trials: experiment.total.visitors,
+    part: variant.weight,
+    whole: experiment.total_weight,
+  })
+
+  // A sum of floats depends on their order, and which variant comes first mustn't change the p.
+  cells.sort_by(cell => (cell.observed, cell.part))
+  pearson(cells, cells.size - 1)
 }
 
 // The cell for an observed count, and the one for the rest of its trials.
@@ -133,8 +155,7 @@ fn falling_sum(first: F64, steps: Count, ratio: fn(Count) -> F64) -> F64 {
 // of the error rate, as the interval does.
 fn both_tails(tail: F64) -> Probability { min(2.0 * tail, 1.0) }
 
-// Pearson's statistic has one degree of freedom here, so it's the square of a normal variable.
-fn pearson(cells: [Cell]) -> Probability {
+fn pearson(cells: [Cell], degrees_of_freedom: Int) -> Probability {
   chi_square = cells.sum(cell => cell.excess().powi(2) / cell.expected())
-  both_tails(probability.normal_tail(chi_square.sqrt()))
+  probability.chi_square_tail(chi_square, degrees_of_freedom)
 }

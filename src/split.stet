@@ -1,16 +1,21 @@
-// Checks that visitors were divided as planned, by testing each variant's share against the rest.
+// Checks that visitors were divided as planned, by testing each variant's share against the rest,
+// and then all of them together.
 import ./correction { is_adjusted }
 import ./experiment { Experiment }
 import ./probability { Probability }
 import ./significance { ShareTest, has_small_share }
 
-// This is strict, since a false alarm throws a whole experiment away.
+// This is strict, since a false alarm throws a whole experiment away. The shares together have
+// this chance of one, and so does the whole split.
 pub const alarm_level = 0.001
 
 pub data Share { plain: ShareTest, adjusted_p: Probability }
 
+// The test of the whole split, or why there's none.
+pub type WholeTest = chi_square(Probability) | two_variants | small_counts
+
 // There's a share for each variant, in order.
-pub type SplitCheck { pub readonly shares: List<Share> }
+pub type SplitCheck { pub readonly shares: List<Share>, pub readonly whole: WholeTest }
   // **The correction never makes a result stronger.**
   claim every share in @shares { share.adjusted_p >= share.plain.p }
   // **It's for the real number of tests:** one for two variants, and otherwise one for each.
@@ -18,9 +23,17 @@ pub type SplitCheck { pub readonly shares: List<Share> }
   claim every share in @shares {
     is_adjusted(share.adjusted_p, share.plain.p, if @shares.size > 2 { @shares.size } else { 1 })
   }
+  // **The whole split is tested** just when there are three or more variants and no small counts.
+  claim (@whole is :two_variants) == (@shares.size == 2)
+  claim (@whole is :chi_square(_))
+    == (@shares.size >= 3 and every share in @shares { share.plain.method == :approximate })
 
 // The rule as README.md words it, apart from the code's `has_passed` and `alarm_level`.
 pub spec fn has_failed(split: SplitCheck) -> Bool {
+  has_failed_share(split) or (split.whole is :chi_square(p) and p < 0.001)
+}
+
+pub spec fn has_failed_share(split: SplitCheck) -> Bool {
   any share in split.shares { share.adjusted_p < 0.001 }
 }
 
@@ -38,6 +51,13 @@ pub spec fn is_check_of(split: SplitCheck, experiment: Experiment) -> Bool {
 pub fn SplitCheck.has_passed(self) -> Bool {
   claim result == not has_failed(self)
 
+  if @whole is :chi_square(p) and p < alarm_level { return false }
+  @have_shares_passed()
+}
+
+pub fn SplitCheck.have_shares_passed(self) -> Bool {
+  claim result == not has_failed_share(self)
+
   @shares.all(share => share.adjusted_p >= alarm_level)
 }
 
@@ -49,6 +69,11 @@ pub fn check(experiment: Experiment) -> SplitCheck {
     (result.shares[at].plain.method == :exact) == has_small_share(
       variant.sample.visitors, experiment.total.visitors, variant.weight, experiment.total_weight,
     )
+  }
+
+  // The whole split's p is this experiment's, and isn't corrected.
+  claim if result.whole is :chi_square(p) {
+    last significance.compare_split(experiment) returned plain and p == plain
   }
 
   // With two variants, each one's test is the other's, so there's only one.
@@ -64,5 +89,13 @@ pub fn check(experiment: Experiment) -> SplitCheck {
     shares.push(Share { plain, adjusted_p: correction.adjusted_p(plain.p, tests) })
   }
 
-  SplitCheck { shares }
+  whole: WholeTest = if shares.size == 2 {
+    :two_variants
+  } else if shares.any(share => share.plain.method is :exact) {
+    :small_counts
+  } else {
+    :chi_square(significance.compare_split(experiment))
+  }
+
+  SplitCheck { shares, whole }
 }

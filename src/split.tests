@@ -67,3 +67,23 @@ test "a split passes just when each share and the whole are near enough to the p
     expect split.has_passed() == (is_each_near and chi_square <= critical_values[traffic.size - 3])
   }
 }
+
+test "the variants' order doesn't change the whole split's p by a single bit" (seed: u32) {
+  var rng = random.new(seed)
+  var traffic = uneven_traffic(edit rng)
+  whole = check_of(traffic).whole
+  rng.shuffle(edit traffic)
+  expect check_of(traffic).whole == whole
+}
+
+test "a share that fails isn't excused by a whole split that passes" {
+  split = check_of(List.filled_by(10, at => (if at == 0 { 10_405 } else { 9955 }, 1)))
+  expect split.whole is :chi_square(p) and p > 0.03
+  expect not split.has_passed()
+}
+
+// A count is small from 99 down, whether it's observed or expected.
+expect check_of([(100, 1), (100, 1), (100, 1)]).whole == :chi_square(1.0)
+expect check_of([(99, 1), (101, 1), (100, 1)]).whole == :small_counts
+expect check_of([(100, 99), (100, 101), (100, 100)]).whole == :small_counts
+expect check_of([(0, 1), (0, 1), (0, 1)]).whole == :small_counts

@@ -9,6 +9,7 @@ awk 'BEGIN {
 grep -qE '^Total +2000000000000000 +99000$' out
 test "$(grep -cE '^v[0-9]+ +(better|undecided) ' out)" = 1999
 grep -q 'corrected for 1,999 comparisons' out
+grep -qx 'Whole split: chi-square p 1.0000' out
 
 # One more variant, which got no traffic, has to silence all of the others.
 echo starved,0,0,1 >> many.csv

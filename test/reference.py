@@ -30,6 +30,16 @@ def share_test(visitors, total, weight, whole):
     return "exact", doubled_tail(ways, visitors)
 
 
+def whole_split_p(rows, total, whole):
+    """Integrates the density of the statistic's square root."""
+    planned = [(n, Fraction(total * weight, whole)) for n, _, weight in rows]
+    root = math.sqrt(sum((n - expected) ** 2 / expected for n, expected in planned))
+    degrees, steps = len(rows) - 1, 10_000
+    points = [root + 12 * (i + 0.5) / steps for i in range(steps)]
+    area = sum(x ** (degrees - 1) * math.exp(-x * x / 2) for x in points) * 12 / steps
+    return area / 2 ** (degrees / 2 - 1) / math.gamma(degrees / 2)
+
+
 def score(x1, n1, x0, n0, effect):
     """The z of x1/n1 - x0/n0, if the true difference is `effect`."""
     p1, p0, ratio = x1 / n1, x0 / n0, n0 / n1
@@ -112,8 +122,19 @@ def check(rows, gain, confidence):
         assert (line[1], line[5]) == (str(n), method), text
         check_p(line[6], p)
         is_sound = is_sound and p >= 0.001
+    outcome = "passed" if is_sound else "FAILED, with an adjusted p below 0.001."
+    if len(rows) == 2:
+        assert summary[-1][0] != "Whole", text
+    elif any(line[5] == "exact" for line in traffic[1:-1]):
+        assert summary[-1] == "Whole split: not tested, since some counts are small".split(), text
+    else:
+        p = whole_split_p(rows, total, whole)
+        assert summary[-1][:-1] == "Whole split: chi-square p".split(), text
+        check_p(summary[-1][-1], p)
+        if is_sound and p < 0.001:
+            is_sound, outcome = False, "FAILED, with a whole-split p below 0.001."
     assert run.returncode == (0 if is_sound else 1), text
-    assert summary[0][2] == ("passed" if is_sound else "FAILED,"), text
+    assert summary[0][2:] == outcome.split(), text
 
     (n0, x0, _), others = rows[0], rows[1:]
     tail = (1 - confidence / 100) / len(others) / 2
