@@ -210,3 +210,11 @@ test "one small share leaves the whole split untested" with scenarios {
     expect run_command("--min-gain 0.2", input: header + rows) == CommandResult { stdout }
   })
 }
+
+test "a total under another name is refused" with scenarios {
+  rows = "All,40000,1400,100\nA,20050,600,50\nB,19950,800,50\n"
+  with_tool(() => {
+    expect run_command("--min-gain 0.2", input: header + rows)
+      == refused("line 2: All is the sum of the others, so leave that row out")
+  })
+}
