@@ -106,3 +106,37 @@ test "no invisible character changes what a name means" {
     expect refusal("{header}{mark},1,0,1") == "line 2: the variant has no name"
   }
 }
+
+// With so few counts, rows often add up, or miss by one, or have no visitors.
+const tiny_counts = [(0, 0), (1, 0), (1, 1), (2, 0), (2, 1), (3, 1)]
+
+test "a row is refused just when it's the sum of others, of which two have visitors" {
+  (size, names) = (each(2..=4), each(["a", "b", "c", "d"], ["a", "Control", "c", "d"]))
+  for choice in 0..tiny_counts.size.pow(size) {
+    counts =
+      List.filled_by(size, at => tiny_counts[choice / tiny_counts.size.pow(at) % tiny_counts.size])
+    var text: Text = header, expected = "accepted"
+    for at, (visitors, purchases) in counts {
+      text.add("{names[at]},{visitors},{purchases},1\n")
+      others = counts[..at] + counts[at + 1..]
+      is_sum = (visitors, purchases) == (others.sum(row => row.0), others.sum(row => row.1))
+      if is_sum and others.count(row => row.0 > 0) >= 2 and names[at] != "Control" {
+        expected = "line {at + 2}: {names[at]} is the sum of the others, so leave that row out"
+      }
+    }
+
+    expect refusal(text) == expected
+  }
+}
+
+test "a total is named as one whatever its split, even if that can't be read" {
+  split = each("100", "1", "9223372036", "", "0", "100%")
+  expect refusal("{header}a,50,3,50\nSumme,100,12,{split}\nb,50,9,50")
+    == "line 3: Summe is the sum of the others, so leave that row out"
+}
+
+test "so is a total that's too large to count twice" {
+  most = Int.max_value()
+  expect refusal("{header}a,{most - 1},{most - 1},1\nb,1,1,1\nAll,{most},{most},2")
+    == "line 4: All is the sum of the others, so leave that row out"
+}
