@@ -17,10 +17,6 @@
 - **Should a control under another name be recognized?** With no row named just control, it's the
   first row. So in a file sorted by name, "B" is the baseline for "Control group" or "Original". The
   report says that effects are against the first row. An option could name the control.
-- **Should a row that equals the sum of the others be refused, whatever its name?** Today only the
-  usual names for a total are. One named All or Summe is read as a variant: it doubles the totals,
-  passes the split's check, and is the control if it's first and no row is named control. Going by
-  the numbers would also refuse a real 50,25,25 experiment whose counts happened to add up.
 
 ## Rules that must always hold
 1. No page is called better or worse when either check of the split fails. A share that fails always
@@ -42,6 +38,8 @@
   repeated variant is refused, not added up. The control is printed first, and the rest keep their
   order.
 - A row named Total, Totals or Grand Total, in any case, is refused.
+- A row that's the sum of the others is refused as that even if its split is blank or can't be read.
+  So a bad split is only reported once every row's name and counts have been accepted.
 - Counts are whole numbers with no separators, and visitors have to add up to at most 2^63 - 1.
 - A split is above zero, with at most 9 decimals and no % sign, and the splits have to add up to at
   most 9,223,372,036. They're taken literally, so for equal thirds write 1,1,1 and not 33,33,34.

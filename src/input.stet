@@ -9,15 +9,26 @@ const columns: List<Text> = ["variant", "visitors", "purchases", "split"]
 
 type Split = Decimal(9)
 
+// A split that can't be read is none. It's only refused once the row is known not to be a total,
+// whose split is often blank.
+data Row { line: Int, name: Name, sample: Sample, weight: Weight? }
+
 pub fn parse(text: Str) -> Experiment {
   // **Exact totals.** Moving the control loses no row and repeats none.
   claim if succeeds {
-    last read_variants(text) returned rows
-      and is_permutation(result.variants, rows)
+    last read_table(text) returned rows
+      and (last to_variants(rows) returned listed and is_permutation(result.variants, listed))
       and result.total.visitors == rows.sum(row => row.sample.visitors)
   }
 
-  var variants = read_variants(text) catch csv.ParseError(e) { fail Invalid { message: "{e}" } }
+  // **No total is read as a page.**
+  claim if succeeds {
+    last read_table(text) returned rows and every row in rows { not is_total(row, rows) }
+  }
+
+  rows = read_table(text) catch csv.ParseError(e) { fail Invalid { message: "{e}" } }
+  refuse_total(rows)
+  var variants = to_variants(rows)
 
   // Exports are often sorted by name, and comparing with the wrong row would reverse the verdicts.
   if variants.find_where(variant => name_key(variant.name) == "control") is some(at) {
@@ -28,7 +39,49 @@ pub fn parse(text: Str) -> Experiment {
   Experiment.new(variants) catch e { fail Invalid { message: e.message } }
 }
 
-fn read_variants(text: Str) -> List<Variant> {
+// The rule as README.md words it. The others' counts are everyone's less this row's.
+spec fn is_total(row: Row, rows: [Row]) -> Bool {
+  own = row.sample
+  own.visitors == rows.sum(each => each.sample.visitors) - own.visitors
+    and own.purchases == rows.sum(each => each.sample.purchases) - own.purchases
+    and rows.count(each => each.sample.visitors > 0) - min(own.visitors, 1) >= 2
+    and name_key(row.name) != "control"
+}
+
+fn refuse_total(rows: [Row]) {
+  claim fails == any row in rows { is_total(row, rows) }
+
+  // It takes a total and two pages, since two pages alone may just have tied.
+  if rows.count(row => row.sample.visitors > 0) < 3 { return }
+
+  visitors = rows.sum(row => i128(row.sample.visitors))
+  purchases = rows.sum(row => i128(row.sample.purchases))
+  for row in rows {
+    is_sum =
+      2 * i128(row.sample.visitors) == visitors and 2 * i128(row.sample.purchases) == purchases
+    if is_sum and name_key(row.name) != "control" {
+      fail invalid_row(row.line, "{row.name} is the sum of the others, so leave that row out")
+    }
+  }
+}
+
+fn to_variants(rows: [Row]) -> List<Variant> {
+  claim if succeeds {
+    result.size == rows.size and every at, row in rows {
+      result[at].name == row.name and result[at].sample == row.sample
+    }
+  }
+
+  rows.map(row => {
+    weight = row.weight else fail invalid_row(
+      row.line,
+      "split must be a number from 0.000000001 to 9223372036, with at most 9 decimals",
+    )
+    Variant { name: row.name, sample: row.sample, weight }
+  })
+}
+
+fn read_table(text: Str) -> List<Row> {
   claim if succeeds { last read_rows returned rows and result == rows }
 
   var reader = csv.named_reader(text, ',')
@@ -42,32 +95,32 @@ fn read_variants(text: Str) -> List<Variant> {
   read_rows(edit reader)
 }
 
-fn read_rows(edit reader: csv.Reader) -> List<Variant> {
-  // **Every row counts.** It reads to the end, and keeps a variant for each row, in order.
+fn read_rows(edit reader: csv.Reader) -> List<Row> {
+  // **Every row counts.** It reads to the end, and keeps each row, in order.
   claim if succeeds {
     (last csv.Reader.next returned false)
       and csv.Reader.next.calls.size == result.size + 1
-      and read_variant.calls.map(call => call.result) == result.map(variant => some(variant))
+      and read_row.calls.map(call => call.result) == result.map(row => some(row))
   }
 
-  var variants = List<Variant>(), names = Set<Text>()
+  var rows = List<Row>(), names = Set<Text>()
   while reader.next() {
     // The prover can find these by itself, but only by a long search.
-    invariant csv.Reader.next.calls.size == variants.size
-    invariant read_variant.calls.map(call => call.result) == variants.map(variant => some(variant))
+    invariant csv.Reader.next.calls.size == rows.size
+    invariant read_row.calls.map(call => call.result) == rows.map(row => some(row))
 
-    variant = read_variant(reader)
-    if not names.add(name_key(variant.name)) {
-      fail invalid_row(reader, "{variant.name} is listed twice")
+    row = read_row(reader)
+    if not names.add(name_key(row.name)) {
+      fail invalid_row(row.line, "{row.name} is listed twice")
     }
 
-    variants.push(variant)
+    rows.push(row)
   }
 
-  variants
+  rows
 }
 
-fn read_variant(row: csv.Reader) -> Variant {
+fn read_row(row: csv.Reader) -> Row {
   // **The name and each count are the ones in their own columns.**
   claim if succeeds {
     cell(row, "variant") == result.name
@@ -79,26 +132,23 @@ fn read_variant(row: csv.Reader) -> Variant {
   visitors = read_count(row, "visitors")
   purchases = read_count(row, "purchases")
   if purchases > visitors {
-    fail invalid_row(row, "there are more purchases than visitors")
+    fail invalid_row(row.line, "there are more purchases than visitors")
   }
 
-  weight = parse_weight(cell(row, "split")) else fail invalid_row(
-    row,
-    "split must be a number from 0.000000001 to 9223372036, with at most 9 decimals",
-  )
-  Variant { name, sample: Sample { visitors, purchases }, weight }
+  weight = parse_weight(cell(row, "split"))
+  Row { line: row.line, name, sample: Sample { visitors, purchases }, weight }
 }
 
 fn read_name(row: csv.Reader) -> Name {
   name = cell(row, "variant")
-  if name_key(name).is_empty() { fail invalid_row(row, "the variant has no name") }
+  if name_key(name).is_empty() { fail invalid_row(row.line, "the variant has no name") }
 
-  Name.of(name) else fail invalid_row(row, "{name} is a name for a sum, so leave that row out")
+  Name.of(name) else fail invalid_row(row.line, "{name} is a name for a sum, so leave that row out")
 }
 
 fn read_count(row: csv.Reader, column: Str) -> Count {
   if cell(row, column).to_int() is some(count) and count >= 0 { return count }
-  fail invalid_row(row, "{column} must be a whole number from 0 to {Int.max_value()}")
+  fail invalid_row(row.line, "{column} must be a whole number from 0 to {Int.max_value()}")
 }
 
 fn parse_weight(text: Str) -> Weight? {
@@ -110,6 +160,4 @@ fn cell(row: csv.Reader, column: Str) -> Str {
   unicode.trim(row.get(column) else panic("the header was checked for each column"))
 }
 
-fn invalid_row(row: csv.Reader, reason: Str) -> Invalid {
-  Invalid { message: "line {row.line}: {reason}" }
-}
+fn invalid_row(line: Int, reason: Str) -> Invalid { Invalid { message: "line {line}: {reason}" } }
