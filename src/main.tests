@@ -218,3 +218,14 @@ test "a total under another name is refused" with scenarios {
       == refused("line 2: All is the sum of the others, so leave that row out")
   })
 }
+
+test "--control picks the baseline of an export that's sorted by name" with scenarios {
+  rows = "New,19950,800,50\nOriginal,20050,600,50\n"
+  with_tool(() => {
+    result = run_command("--min-gain 0.2 --control Original", input: header + rows)
+    expect result.stderr == "" and result.exit_code == 0
+    expect result.stdout.ends_with(
+      "New      better   it sells more, by enough to be worth having\n"
+    )
+  })
+}
