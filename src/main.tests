@@ -229,3 +229,29 @@ test "--control picks the baseline of an export that's sorted by name" with scen
     )
   })
 }
+
+// The opening section and the Total row.
+fn split_and_totals(result: CommandResult) -> (Str, Str?) {
+  (
+    result.stdout.cut_text("\n\n").0,
+    result.stdout.split('\n').first_where(line => line.starts_with("Total")),
+  )
+}
+
+test "choosing any row is like listing it first, and keeps the split and totals" with scenarios {
+  // This split passes, fails only as a whole, or fails by its shares.
+  (skew, chosen) = (each(50, 300, 900), each(0..4))
+  rows = List.filled_by(4, at => {
+    "v{at},{if at % 2 == 0 { 10_000 + skew } else { 10_000 - skew }},{300 + 60 * at},1\n"
+  })
+
+  moved = rows[chosen] + rows[..chosen].join("") + rows[chosen + 1..].join("")
+  with_tool(() => {
+    result = run_command("--min-gain 0 --control v{chosen}", input: header + rows.join(""))
+    expect result == run_command("--min-gain 0", input: header + moved)
+
+    plain = run_command("--min-gain 0", input: header + rows.join(""))
+    expect result.exit_code == plain.exit_code
+    expect split_and_totals(result) == split_and_totals(plain)
+  })
+}
