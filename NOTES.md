@@ -14,9 +14,9 @@
   to be about each test's own evidence, which here is the evidence against the split. For example,
   10289, 9855 and 9856 visitors on an equal plan pass, and would fail uncorrected. Without the
   correction, false alarms would grow with the number of variants.
-- **Should a control under another name be recognized?** With no row named just control, it's the
-  first row. So in a file sorted by name, "B" is the baseline for "Control group" or "Original". The
-  report says that effects are against the first row. An option could name the control.
+- **May a row named control be the sum of the others when `--control` picks another row?** It may
+  today. Such a row is "never refused for this", but it's also "an ordinary variant". The first is
+  followed, so that choosing a control never turns a readout into a refusal.
 
 ## Rules that must always hold
 1. No page is called better or worse when either check of the split fails. A share that fails always
@@ -30,6 +30,8 @@
 7. The correction is for the real number of comparisons, or of the split's tests.
 8. The report names the confidence, the gain and the number of comparisons that were used.
 9. A page is never called better or worse unless its adjusted p is below what the confidence allows.
+10. Every effect is against the control that was asked for, and choosing it never changes the totals
+    or whether the split passes.
 
 ## Other rules
 - Columns may be in any order and any case, other columns are ignored, and cells are trimmed. Two
@@ -37,7 +39,9 @@
 - Two names that differ only in case, or in invisible characters, are the same variant, and a
   repeated variant is refused, not added up. The control is printed first, and the rest keep their
   order.
-- A row named Total, Totals or Grand Total, in any case, is refused.
+- `--control`'s name is trimmed and compared in the same way. Another row named control is then an
+  ordinary variant.
+- A row named Total, Totals or Grand Total, in any case, is refused, even if `--control` names it.
 - A row that's the sum of the others is refused as that even if its split is blank or can't be read.
   So a bad split is only reported once every row's name and counts have been accepted.
 - Counts are whole numbers with no separators, and visitors have to add up to at most 2^63 - 1.

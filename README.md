@@ -34,13 +34,14 @@ the program.
     one-page    better     it sells more, by enough to be worth having
     big-button  undecided  the counts allow both a loss and a worthwhile gain
 
-- The input is CSV, from a file or standard input. The control is the row named `control`, or else
-  the first. `purchases` counts visitors who bought. `split` is the planned traffic in any unit, so
-  50,25,25 and 2,1,1 are the same.
+- The input is CSV, from a file or standard input. `purchases` counts visitors who bought. `split`
+  is the planned traffic in any unit, so 50,25,25 and 2,1,1 are the same.
+- `--control NAME` picks the row that the others are compared with, whatever its case, and a name
+  that no row has is refused. Without it, the control is the row named `control`, or else the first.
 - Leave out any total row. A row is refused if it's named Total, Totals or Grand Total. It's also
   refused if its visitors and purchases both equal the sums of all the other rows', and at least two
-  of those have visitors, unless it's named `control`. So a real page can, rarely, be refused, and a
-  total whose counts don't add up is only caught by its name.
+  of those have visitors, unless it's named `control` or chosen by `--control`. So a real page can,
+  rarely, be refused, and a total whose counts don't add up is only caught by its name.
 - `--min-gain` is the smallest gain worth having, in **percentage points**: 0.5 is from 3% to 3.5%.
 - `--confidence` is 95 unless you give another percentage.
 - It exits with 0 for a readout, 1 for a readout whose split failed, 2 for input or options that
@@ -85,7 +86,8 @@ These are proved for every input on which the program finishes, whatever the C l
 | Each adjusted p is its plain p times the real number of tests, or 1 if that's less, so it's never below the plain p. That holds for the split and for the comparisons. | It's about the p before it's rounded for printing. |
 | Each interval is worked out at the confidence that was asked for, corrected for the real number of comparisons. The report names that confidence, that number and the gain that was used. | Turning the corrected confidence into the interval's ends is only tested. |
 | Correcting never narrows an interval. An exact one can only grow, and an approximate one is joined with the uncorrected interval on every call. | The uncorrected interval is the one that this program's own formulas give. |
-| Every row that the CSV reader gives is counted once, with the name, visitors and purchases in its own cells. The Visitors column has those counts and their exact sum. | Reading the file, cutting it into cells, reading the planned split, and choosing the control are only tested. |
+| Every row that the CSV reader gives is counted once, with the name, visitors and purchases in its own cells. The Visitors column has those counts and their exact sum. | Reading the file, cutting it into cells and reading the planned split are only tested. |
+| Every effect is against the row that `--control` names, and the other rows keep their order. | How names are compared, the control without the option, and that the choice doesn't change whether the split passes are only tested. |
 | A row that's the sum of the others is refused by the rule above, and that check refuses no other row. | How names are compared, and which row the message names, are only tested. |
 | The report is its five sections and nothing else. It's about the input and the options that were given, and no other readout is printed. | Rounding numbers and lining cells up are only tested. |
 

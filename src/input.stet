@@ -13,7 +13,8 @@ type Split = Decimal(9)
 // whose split is often blank.
 data Row { line: Int, name: Name, sample: Sample, weight: Weight? }
 
-pub fn parse(text: Str) -> Experiment {
+// `chosen` is the name of the control, if the user gave one.
+pub fn parse(text: Str, chosen: Text? = none) -> Experiment {
   // **Exact totals.** Moving the control loses no row and repeats none.
   claim if succeeds {
     last read_table(text) returned rows
@@ -23,33 +24,53 @@ pub fn parse(text: Str) -> Experiment {
 
   // **No total is read as a page.**
   claim if succeeds {
-    last read_table(text) returned rows and every row in rows { not is_total(row, rows) }
+    last read_table(text) returned rows and every row in rows { not is_total(row, rows, chosen) }
+  }
+
+  // **The control is the one that was asked for,** and the rest keep their order.
+  claim if succeeds and chosen is some(name) { name_key(result.variants[0].name) == name_key(name) }
+  claim if succeeds {
+    last to_variants returned listed
+      and (last find_control returned at
+        and result.variants == [listed[at]] + listed[..at] + listed[at + 1..])
   }
 
   rows = read_table(text) catch csv.ParseError(e) { fail Invalid { message: "{e}" } }
-  refuse_total(rows)
+  control_at = find_control(rows, chosen)
+  refuse_total(rows, chosen)
   var variants = to_variants(rows)
-
-  // Exports are often sorted by name, and comparing with the wrong row would reverse the verdicts.
-  if variants.find_where(variant => name_key(variant.name) == "control") is some(at) {
-    control = variants.remove(at)
+  if control_at > 0 {
+    control = variants.remove(control_at)
     variants.insert(0, control)
   }
 
   Experiment.new(variants) catch e { fail Invalid { message: e.message } }
 }
 
+// Exports are often sorted by name, and comparing with the wrong row would reverse the verdicts.
+fn find_control(rows: [Row], chosen: Text?) -> Size {
+  name = chosen else return find_named(rows, "control") else 0
+  find_named(rows, name)
+    else fail Invalid { message: "--control is \"{name}\", but no variant has that name" }
+}
+
+fn find_named(rows: [Row], name: Str) -> Size? {
+  key = name_key(name)
+  rows.find_where(row => name_key(row.name) == key)
+}
+
 // The rule as README.md words it. The others' counts are everyone's less this row's.
-spec fn is_total(row: Row, rows: [Row]) -> Bool {
+spec fn is_total(row: Row, rows: [Row], chosen: Text?) -> Bool {
   own = row.sample
   own.visitors == rows.sum(each => each.sample.visitors) - own.visitors
     and own.purchases == rows.sum(each => each.sample.purchases) - own.purchases
     and rows.count(each => each.sample.visitors > 0) - min(own.visitors, 1) >= 2
     and name_key(row.name) != "control"
+    and not (chosen is some(name) and name_key(row.name) == name_key(name))
 }
 
-fn refuse_total(rows: [Row]) {
-  claim fails == any row in rows { is_total(row, rows) }
+fn refuse_total(rows: [Row], chosen: Text?) {
+  claim fails == any row in rows { is_total(row, rows, chosen) }
 
   // It takes a total and two pages, since two pages alone may just have tied.
   if rows.count(row => row.sample.visitors > 0) < 3 { return }
@@ -59,10 +80,15 @@ fn refuse_total(rows: [Row]) {
   for row in rows {
     is_sum =
       2 * i128(row.sample.visitors) == visitors and 2 * i128(row.sample.purchases) == purchases
-    if is_sum and name_key(row.name) != "control" {
+    if is_sum and not is_named_as_control(row, chosen) {
       fail invalid_row(row.line, "{row.name} is the sum of the others, so leave that row out")
     }
   }
+}
+
+fn is_named_as_control(row: Row, chosen: Text?) -> Bool {
+  key = name_key(row.name)
+  key == "control" or (chosen is some(name) and key == name_key(name))
 }
 
 fn to_variants(rows: [Row]) -> List<Variant> {

@@ -2,8 +2,8 @@ import tasks
 
 const header = "variant,visitors,purchases,split\n"
 
-fn refusal(text: Str) -> Text {
-  _ = parse(text) catch e { return e.message }
+fn refusal(text: Str, chosen: Text? = none) -> Text {
+  _ = parse(text, chosen) catch e { return e.message }
   "accepted"
 }
 
@@ -101,6 +101,7 @@ test "no invisible character changes what a name means" {
 
     experiment = parse("{header}new,1,0,1\n{mark} con{mark}trol,2,0,1")
     expect experiment.variants[0].sample.visitors == 2
+    expect parse("{header}new,1,0,1\nold,2,0,1", "{mark} o{mark}ld").variants[0].name == "old"
     expect refusal("{header}a,1,0,1\na{mark},1,0,1").ends_with("is listed twice")
     expect refusal("{header}Total{mark},1,0,1").ends_with("so leave that row out")
     expect refusal("{header}{mark},1,0,1") == "line 2: the variant has no name"
@@ -139,4 +140,19 @@ test "so is a total that's too large to count twice" {
   most = Int.max_value()
   expect refusal("{header}a,{most - 1},{most - 1},1\nb,1,1,1\nAll,{most},{most},2")
     == "line 4: All is the sum of the others, so leave that row out"
+}
+
+test "the chosen name is trimmed, and compared as the variants' names are" {
+  chosen = each("Café", "CAFÉ", " café\t", "\u{a0}cafe\u{301}")
+  variants = parse("{header}a,1,0,1\ncontrol,1,0,1\nCafé,1,0,1\nd,1,0,1", chosen).variants
+  expect variants.map(variant => variant.name) == ["Café", "a", "control", "d"]
+}
+
+test "only the chosen row, or one named control, may be the sum of the others" {
+  pages = "{header}a,50,3,1\nb,50,9,1\n"
+  expect refusal("{pages}Old,100,12,2", "old") == "accepted"
+  expect refusal("{pages}control,100,12,2", "a") == "accepted"
+  expect refusal("{pages}Old,100,12,2", "a").starts_with("line 4: Old is the sum of the others")
+  expect refusal("{pages}Old,100,12,2", "Odl").starts_with("--control is \"Odl\"")
+  expect refusal("{pages}Total,100,12,2", "Total").starts_with("line 4: Total is a name for a sum")
 }

@@ -1,4 +1,4 @@
-// readout --min-gain POINTS [--confidence PERCENT] [FILE]
+// readout --min-gain POINTS [--confidence PERCENT] [--control NAME] [FILE]
 //
 // Reads an experiment's counts from a CSV file or standard input, and prints its readout.
 import cli
@@ -14,10 +14,14 @@ data Options {
   file: cli.FileOrDash?,
   min_gain: Points,  // the smallest gain worth having, in percentage points: 0.5 is 3% to 3.5%
   confidence: Confidence = 95.0,  // how sure all the intervals are together
+  control: Text?,  // the variant to compare with, in place of the one named control or the first
 }
 
 Options is cli.Cli {
-  file as "FILE", min_gain as "--min-gain POINTS", confidence as "--confidence PERCENT"
+  file as "FILE",
+  min_gain as "--min-gain POINTS",
+  confidence as "--confidence PERCENT",
+  control as "--control NAME"
 }
 
 table Exit     | code: u8 {
@@ -48,7 +52,11 @@ fn main() -> u8 {
       and (last input.parse returned parsed and parsed == experiment)
   }
 
-  claim before input.parse(text) { last read_text returned read and read == text }
+  claim before input.parse(text, control) {
+    (last read_text returned read and read == text)
+      and (last cli.read<Options> returned options and options.control == control)
+  }
+
   claim before read_text(file) {
     last cli.read<Options> returned options and identical(options.file, file)
   }
@@ -69,7 +77,10 @@ fn main() -> u8 {
   }
 
   options = cli.read<Options>("readout") catch e { return cli.report(e) }
-  experiment = input.parse(read_text(options.file)) catch e { return stop(:bad_input, e.message) }
+  experiment = input.parse(read_text(options.file), options.control) catch e {
+    return stop(:bad_input, e.message)
+  }
+
   criteria = Criteria { min_gain: options.min_gain, confidence: options.confidence }
   results = Readout.new(experiment, criteria)
   io.write_stdout(report.render(results)) catch e {
