@@ -1,19 +1,6 @@
 # Notes
 
 ## Open questions about the spec
-- **Is the smallest gain worth having absolute or relative?** It's taken as absolute, in percentage
-  points of the purchase rate: 0.5 means from 3.0% to 3.5%.
-- **How sure must that gain be?** A variant is better only if its whole interval is above the gain.
-  A team that only wants "sells more, by any amount" gives a gain of 0.
-- **What's a small count?** Anything under 100, whether it was observed or expected. That's well
-  above the textbook 5, where the approximation is still poor at the levels that a correction needs.
-- **May a variant be called worse when the split fails?** No. That would name the control as the
-  winner, so every variant is undecided.
-- **May correcting the split's tests let a winner be named?** It does today. A share whose plain p is
-  0.0005 passes among three variants, since its adjusted p is 0.0015. "Never looks stronger" is taken
-  to be about each test's own evidence, which here is the evidence against the split. For example,
-  10289, 9855 and 9856 visitors on an equal plan pass, and would fail uncorrected. Without the
-  correction, false alarms would grow with the number of variants.
 - **May a row named control be the sum of the others when `--control` picks another row?** It may
   today. Such a row is "never refused for this", but it's also "an ordinary variant". The first is
   followed, so that choosing a control never turns a readout into a refusal.
@@ -34,6 +21,9 @@
     or whether the split passes.
 
 ## Other rules
+- The smallest gain is in percentage points of the purchase rate: 0.5 means from 3.0% to 3.5%.
+- A variant is better only if its whole interval is above that gain.
+- A count is small if it's under 100, whether it was observed or expected.
 - Columns may be in any order and any case, other columns are ignored, and cells are trimmed. Two
   columns with the same heading are refused, even if neither is used.
 - Two names that differ only in case, or in invisible characters, are the same variant, and a
@@ -49,9 +39,11 @@
   most 9,223,372,036. They're taken literally, so for equal thirds write 1,1,1 and not 33,33,34.
 - A variant with no visitors is accepted, since that's what the split check is for. It has no rate
   or effect, and its interval is -100 to +100.
-- When the split fails, the effects and intervals are still printed, under a warning.
-- With two variants the split is one test, and isn't corrected. With more, it's corrected for one
-  test for each variant. `--confidence` doesn't change it.
+- A failed split withholds worse as well as better. The effects and intervals are still printed,
+  under a warning.
+- With two variants the split is one test, and isn't corrected. With more, the shares are corrected
+  for one test for each variant, so 10289, 9855 and 9856 visitors on an equal plan pass, though they
+  would fail uncorrected. `--confidence` changes neither check of the split.
 - `--confidence` is from 50 to 99.9999, so that 0.95 is refused and not misread.
 - Rates and effects have 2 decimals, or up to 13 if the narrowest interval needs them, or if rounding
   would make an interval seem to give another verdict or reason. Verdicts use the unrounded values.
