@@ -1,9 +1,7 @@
 # Notes
 
 ## Open questions about the spec
-- **May a row named control be the sum of the others when `--control` picks another row?** It may
-  today. Such a row is "never refused for this", but it's also "an ordinary variant". The first is
-  followed, so that choosing a control never turns a readout into a refusal.
+None.
 
 ## Rules that must always hold
 1. No page is called better or worse when either check of the split fails. A share that fails always
@@ -14,11 +12,19 @@
 5. A page that didn't sell at a higher rate is never called better, and one that didn't sell at a
    lower rate is never called worse.
 6. A verdict never says more than the interval beside it does, and the reason beside it is true.
-7. The correction is for the real number of comparisons, or of the split's tests.
-8. The report names the confidence, the gain and the number of comparisons that were used.
+7. The correction is for the real number of comparisons, times the look's factor with `--looks`, or
+   for the real number of the split's tests.
+8. The report names the confidence, the gain, the number of comparisons and any look's factor that
+   were used.
 9. A page is never called better or worse unless its adjusted p is below what the confidence allows.
 10. Every effect is against the control that was asked for, and choosing it never changes the totals
     or whether the split passes.
+11. The error allowed to all N looks and all comparisons adds up to no more than the confidence
+    allows, and no look is stronger than the same totals read without `--looks`.
+12. Later dates never change an earlier look's numbers or its Split.
+13. Every row is counted exactly once.
+14. A report whose split fails, by its totals or by one date, calls no page better or worse anywhere,
+    even at an earlier look.
 
 ## Other rules
 - The smallest gain is in percentage points of the purchase rate: 0.5 means from 3.0% to 3.5%.
@@ -27,10 +33,11 @@
 - Columns may be in any order and any case, other columns are ignored, and cells are trimmed. Two
   columns with the same heading are refused, even if neither is used.
 - Two names that differ only in case, or in invisible characters, are the same variant, and a
-  repeated variant is refused, not added up. The control is printed first, and the rest keep their
-  order.
+  repeated variant is refused, not added up. With `--looks` that goes for each date. Without it, the
+  refusal suggests `--looks` if there's a date column, whose cells are never read.
+- The control is printed first, and the rest keep their order.
 - `--control`'s name is trimmed and compared in the same way. Another row named control is then an
-  ordinary variant.
+  ordinary variant, except that it's never refused as the sum of the others.
 - A row named Total, Totals or Grand Total, in any case, is refused, even if `--control` names it.
 - A row that's the sum of the others is refused as that even if its split is blank or can't be read.
   So a bad split is only reported once every row's name and counts have been accepted.
@@ -48,3 +55,9 @@
 - Rates and effects have 2 decimals, or up to 13 if the narrowest interval needs them, or if rounding
   would make an interval seem to give another verdict or reason. Verdicts use the unrounded values.
 - A share's adjusted p, or the whole split's p, that's just under 0.001 is printed as <0.0010.
+- With `--looks`, a split is compared by its own value: 50 and 50.0 are the same, but going from 1,1
+  to 50,50 is a change, and is refused.
+- A date with no rows isn't a look. One whose rows have no visitors is, and passes alone.
+- A date that fails alone fails every later look. Totals that fail only fail their own look.
+- With `--looks`, the limit on visitors is for the whole file. A variant whose totals are the sum of
+  the others' is refused by its line on the earliest date, before any bad or changed split.
