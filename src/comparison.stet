@@ -1,4 +1,4 @@
-// The evidence about one variant against the control, corrected for the number of comparisons.
+// The evidence about one variant against the control, corrected for the comparisons and the look.
 part proofs/comparison
 
 import ./correction { Correction, adjusted_p, is_adjusted }
@@ -25,16 +25,25 @@ pub type Comparison {
   // **Small counts get the exact test,** and **the correction never makes a result stronger.**
   claim (@method == :exact) == has_small_count(@control, @variant)
   claim @adjusted_p >= @p
-  claim is_adjusted(@adjusted_p, @p, @correction.comparisons)
+  claim is_adjusted(@adjusted_p, @p, @correction.multiplier)
   // The interval is the corrected one for these counts, and **never narrower** than the plain one.
   claim identical(
     @interval,
     held_to_test(
-      corrected_interval(@control, @variant, @method, @correction),
+      look_interval(@control, @variant, @method, @correction),
       @adjusted_p < @correction.error_rate,
     ),
   )
   claim covers(@interval, interval(@control, @variant, @method, @correction.plain))
+  // **No look is stronger** than the same counts corrected for the comparisons alone.
+  claim @adjusted_p >= adjusted_p(@p, @correction.comparisons)
+  claim covers(
+    @interval,
+    held_to_test(
+      corrected_interval(@control, @variant, @method, @correction),
+      adjusted_p(@p, @correction.comparisons) < @correction.error_rate,
+    ),
+  )
   // An interval is only on one side of zero if the counts are.
   claim if @interval.low > 0.0 { outsells(@variant, @control) }
   claim if @interval.high < 0.0 { outsells(@control, @variant) }
@@ -62,8 +71,8 @@ pub fn Comparison.new(control: Sample, variant: Sample, correction: Correction) 
   claim if has_small_count(control, variant) { Libm.erfc never called }
 
   outcome = significance.compare_rates(control, variant)
-  adjusted = adjusted_p(outcome.p, correction.comparisons)
-  corrected = corrected_interval(control, variant, outcome.method, correction)
+  adjusted = adjusted_p(outcome.p, correction.multiplier)
+  corrected = look_interval(control, variant, outcome.method, correction)
   Comparison {
     control,
     variant,
@@ -106,6 +115,38 @@ pub fn observed_effect(control: Sample, variant: Sample) -> Effect? {
   if lead > 0 { size } else { -size }
 }
 
+fn look_interval(
+  control: Sample,
+  variant: Sample,
+  method: Method,
+  correction: Correction,
+) -> Interval {
+  spec read_once = corrected_interval(control, variant, method, correction)
+  spec bonferroni = interval(control, variant, method, correction.at_look)
+  claim covers(result, read_once)
+  claim if correction.multiplier == correction.comparisons {
+    identical(result, read_once)
+  } else {
+    covers(result, bonferroni)
+  }
+
+  // It's no wider than those two make it.
+  claim result.low == read_once.low or result.low == bonferroni.low
+  claim result.high == read_once.high or result.high == bonferroni.high
+
+  if correction.multiplier == correction.comparisons {
+    return corrected_interval(control, variant, method, correction)
+  }
+
+  at_look = interval(control, variant, method, correction.at_look)
+  if method is :exact {
+    proof exact_interval_widens(control, variant, correction.corrected, correction.at_look)
+    return at_look
+  }
+
+  join(at_look, corrected_interval(control, variant, method, correction))
+}
+
 fn corrected_interval(
   control: Sample,
   variant: Sample,
@@ -128,8 +169,11 @@ fn corrected_interval(
 
   // On paper the corrected interval is the wider one here too, but that rests on the C library and
   // on rounding. A score interval is cheap, so both are worked out.
-  plain = interval(control, variant, method, correction.plain)
-  Interval { low: min(corrected.low, plain.low), high: max(corrected.high, plain.high) }
+  join(corrected, interval(control, variant, method, correction.plain))
+}
+
+fn join(a: Interval, b: Interval) -> Interval {
+  Interval { low: min(a.low, b.low), high: max(a.high, b.high) }
 }
 
 fn interval(control: Sample, variant: Sample, method: Method, cutoff: Cutoff) -> Interval {

@@ -78,3 +78,16 @@ test "the effect reaches a whole rate either way, and no further" {
   expect observed_effect(sample(0, most), sample(most + 1, most + 1)) == 1.0
   expect observed_effect(sample(most, most), sample(0, most + 1)) == -1.0
 }
+
+test "a look's factor counts as that many times the comparisons" {
+  (control, variant) = each((sample(2, 40), sample(19, 30)), (sample(300, 1000), sample(200, 500)))
+  factor = each(2, 26, 730)
+  at_look = Comparison.new(control, variant, Correction.new(0.05, 3, factor))
+  among_more = Comparison.new(control, variant, Correction.new(0.05, 3 * factor))
+  expect at_look.adjusted_p == among_more.adjusted_p and at_look.interval == among_more.interval
+
+  read_once = Comparison.new(control, variant, Correction.new(0.05, 3))
+  expect at_look.p == read_once.p and at_look.adjusted_p > read_once.adjusted_p
+  expect at_look.interval.low < read_once.interval.low
+  expect at_look.interval.high > read_once.interval.high
+}

@@ -1,28 +1,42 @@
 // Bonferroni's correction for making several comparisons. Holm's would find a little more, but has
 // no intervals that agree with its p-values.
 import ./cutoff { Cutoff }
+import ./look { Factor }
 import ./probability { Probability }
 
 pub type Comparisons = Int where it >= 1
 
 // The correction for a set of comparisons, whose intervals may miss with `error_rate` in all.
+// `corrected` allows for the comparisons alone. `multiplier` and `at_look` also allow for there
+// being other looks, if there are any.
 pub type Correction {
   pub readonly error_rate: Probability,
   pub readonly comparisons: Comparisons,
+  pub readonly multiplier: Comparisons,
   pub readonly plain: Cutoff,
   pub readonly corrected: Cutoff,
+  pub readonly at_look: Cutoff,
 }
   // The error rate is shared out between both ends of one interval, or of every interval.
   claim @plain.tail == @error_rate / 2.0
   claim @corrected.tail == @error_rate / F64(@comparisons) / 2.0
-  claim @corrected.tail <= @plain.tail
+  claim @at_look.tail == @error_rate / F64(@multiplier) / 2.0
+  claim @multiplier >= @comparisons
+  claim @at_look.tail <= @corrected.tail <= @plain.tail
 
-pub fn Correction.new(error_rate: Probability, comparisons: Comparisons) -> Correction {
+pub fn Correction.new(
+  error_rate: Probability,
+  comparisons: Comparisons,
+  factor: Factor = 1,
+) -> Correction {
   claim identical(result.error_rate, error_rate) and result.comparisons == comparisons
+  claim result.multiplier == comparisons * factor
 
+  multiplier = comparisons * factor
   plain = Cutoff.new(error_rate / 2.0)
   corrected = Cutoff.new(error_rate_each(error_rate, comparisons) / 2.0)
-  Correction { error_rate, comparisons, plain, corrected }
+  at_look = Cutoff.new(error_rate_each(error_rate, multiplier) / 2.0)
+  Correction { error_rate, comparisons, multiplier, plain, corrected, at_look }
 }
 
 // Bonferroni's rule: the plain p times the number of tests, unless that's more than certain.
