@@ -1,3 +1,4 @@
+import time { Date }
 import ./experiment { Count, Sample, Variant, Weight }
 
 pub fn sample(purchases: Count, visitors: Count) -> Sample { Sample { visitors, purchases } }
@@ -5,6 +6,8 @@ pub fn sample(purchases: Count, visitors: Count) -> Sample { Sample { visitors, 
 pub fn variant(counts: Sample, weight: Weight = 1) -> Variant {
   Variant { name: "page", sample: counts, weight }
 }
+
+pub fn march(day: Int) -> Date { Date.of(2027, 3, day) else panic("March has 31 days") }
 
 pub fn is_close(value: F64, expected: F64) -> Bool { (value - expected).abs() <= expected * 1e-10 }
 

@@ -2,6 +2,7 @@
 import ./comparison { Comparison, Interval, outsells }
 import ./correction { Correction }
 import ./experiment { Experiment }
+import ./look { Factor, Look, factor }
 import ./split { SplitCheck, has_failed, is_check_of }
 
 // Both are in percent, as the user gives them.
@@ -23,16 +24,17 @@ pub table Finding | verdict: Verdict {
 
 pub data Row { name: Text, comparison: Comparison, finding: Finding }
 
-// There's a row for each variant after the control.
+// There's a row for each variant after the control. An experiment that's read once has no look.
 pub type Readout {
   pub readonly experiment: Experiment,
   pub readonly criteria: Criteria,
+  pub readonly look: Look?,
   pub readonly split: SplitCheck,
   pub readonly rows: List<Row>,
 }
   // **No winner when the split fails,** and the split that was checked is this experiment's.
   claim is_check_of(@split, @experiment)
-  claim if has_failed(@split) {
+  claim if is_failed_split(@split, @look) {
     every row in @rows { row.finding.verdict == :undecided }
   }
   // **Exact counts.** Each row is about its own variant and the control.
@@ -42,9 +44,11 @@ pub type Readout {
       and row.comparison.variant == @experiment.variants[at + 1].sample
       and row.comparison.control == @experiment.variants[0].sample
   }
-  // **Every row is corrected for the real number of comparisons,** at the confidence asked for.
+  // **Every row is corrected for the real number of comparisons** and for its look, at the
+  // confidence asked for.
   claim every row in @rows {
     row.comparison.correction.comparisons == @experiment.variants.size - 1
+      and row.comparison.correction.multiplier == @rows.size * factor_of(@look)
       and row.comparison.correction.error_rate == (100.0 - @criteria.confidence) / 100.0
   }
   claim every row in @rows { is_supported(row.finding.verdict, row.comparison, @criteria) }
@@ -55,7 +59,7 @@ pub type Readout {
     }
   }
   // When the split passes, no verdict that an interval supports is held back.
-  claim if not has_failed(@split) {
+  claim if not is_failed_split(@split, @look) {
     every row in @rows {
       if row.finding.verdict == :undecided {
         not is_supported(:better, row.comparison, @criteria)
@@ -64,8 +68,27 @@ pub type Readout {
     }
   }
   claim every row in @rows {
-    is_true_finding(row.finding, has_failed(@split), row.comparison.interval, @criteria)
+    is_true_finding(row.finding, is_failed_split(@split, @look), row.comparison.interval, @criteria)
   }
+
+// The totals fail their checks, or a date so far has failed alone.
+pub spec fn is_failed_split(totals: SplitCheck, look: Look?) -> Bool {
+  has_failed(totals) or (look is some(taken) and taken.failed_date is not none)
+}
+
+pub fn Readout.has_split_passed(self) -> Bool {
+  claim result == not is_failed_split(@split, @look)
+
+  is_sound(@split, @look)
+}
+
+fn is_sound(totals: SplitCheck, look: Look?) -> Bool {
+  totals.has_passed() and look?.failed_date is none
+}
+
+fn factor_of(look: Look?) -> Factor {
+  if look is some(taken) { factor(taken.number, taken.planned) } else { 1 }
+}
 
 // What each finding means. Just one of them is true of any interval.
 spec fn is_true_finding(
@@ -96,14 +119,15 @@ spec fn is_supported(verdict: Verdict, evidence: Comparison, criteria: Criteria)
   }
 }
 
-pub fn Readout.new(experiment: Experiment, criteria: Criteria) -> Readout {
+pub fn Readout.new(experiment: Experiment, criteria: Criteria, look: Look? = none) -> Readout {
   claim result.experiment == experiment and identical(result.criteria, criteria)
+  claim result.look == look
 
   check = split.check(experiment)
-  is_split_sound = check.has_passed()
+  is_split_sound = is_sound(check, look)
   control = experiment.variants[0]
   others = experiment.variants[1..]
-  correction = Correction.new((100.0 - criteria.confidence) / 100.0, others.size)
+  correction = Correction.new((100.0 - criteria.confidence) / 100.0, others.size, factor_of(look))
   var rows = List<Row>()
   for variant in others {
     evidence = Comparison.new(control.sample, variant.sample, correction)
@@ -111,7 +135,7 @@ pub fn Readout.new(experiment: Experiment, criteria: Criteria) -> Readout {
     rows.push(Row { name: variant.name, comparison: evidence, finding })
   }
 
-  Readout { experiment, criteria, split: check, rows }
+  Readout { experiment, criteria, look, split: check, rows }
 }
 
 // The interval and the gain have to be in the same unit.

@@ -1,5 +1,5 @@
 import ./experiment { Sample }
-import ./helpers { sample, variant }
+import ./helpers { march, sample, variant }
 
 fn findings(samples: [Sample], min_gain: Points, confidence: Confidence = 95.0) -> List<Finding> {
   experiment = Experiment.new(samples.map(counts => variant(counts)))
@@ -57,4 +57,15 @@ test "there's no winner where the exact test's p is just too high" {
   [row] = Readout.new(experiment, Criteria { min_gain: 0.0, confidence: 99.0 }).rows
     else panic("there are two variants")
   expect row.comparison.adjusted_p > 0.01 and row.finding == :inconclusive
+}
+
+test "a narrow win is lost at just the early looks that its p can't bear, and kept at the last" {
+  // Its p is 0.00666, so it takes the factor of 6 that 4 looks have, and not the 8 of 5.
+  experiment = Experiment.new([variant(sample(300, 10_000)), variant(sample(369, 10_000))])
+  planned = each(1, 2, 4, 5, 366)
+  number = each(1, planned)
+  look = Look { date: march(1), number, planned, failed_date: none }
+  results = Readout.new(experiment, Criteria { min_gain: 0.0, confidence: 95.0 }, look)
+  expect results.rows[0].finding
+    == if planned <= 4 or number == planned { :worthwhile_gain } else { :inconclusive }
 }

@@ -3,8 +3,9 @@
 import unicode { Align }
 import ./comparison { Comparison, Interval, outsells }
 import ./experiment { Experiment, Sample }
+import ./look { Look, factor }
 import ./probability { Probability }
-import ./readout { Finding, Readout }
+import ./readout { Finding, Readout, is_failed_split }
 import ./split { SplitCheck, WholeTest, has_failed, has_failed_share, is_check_of }
 
 const traffic_columns: List<Align> = [:left, :right, :right, :right, :right, :left, :right]
@@ -13,7 +14,7 @@ const effect_columns: List<Align> = [:left, :right, :right, :right, :right, :lef
 pub fn render(results: Readout) -> Text {
   // The report is these five sections and nothing else, so their claims are about what's printed.
   claim result
-    == split_summary(results.split)
+    == split_summary(results.split, results.look)
       + "\n"
       + unicode.format_table(traffic_rows(results.experiment, results.split), traffic_columns)
       + "\n"
@@ -24,7 +25,7 @@ pub fn render(results: Readout) -> Text {
       + unicode.format_table(verdict_rows(results), [])
 
   sections: List<Text> = [
-    split_summary(results.split),
+    split_summary(results.split, results.look),
     unicode.format_table(traffic_rows(results.experiment, results.split), traffic_columns),
     criteria_summary(results),
     unicode.format_table(effect_rows(results), effect_columns),
@@ -34,23 +35,32 @@ pub fn render(results: Readout) -> Text {
   sections.join("\n")
 }
 
-fn split_summary(check: SplitCheck) -> Text {
+fn split_summary(check: SplitCheck, look: Look?) -> Text {
   claim result.starts_with(
     if has_failed_share(check) {
       "Traffic split: FAILED, with an adjusted p"
     } else if has_failed(check) {
       "Traffic split: FAILED, with a whole-split p"
+    } else if is_failed_split(check, look) {
+      "Traffic split: FAILED, on "
     } else {
       "Traffic split: passed\n"
     }
   )
 
   whole = whole_split_line(check.whole)
-  if check.has_passed() { return "Traffic split: passed\n{whole}" }
+  cause = if not check.have_shares_passed() {
+    "with an adjusted p below {split.alarm_level}"
+  } else if not check.has_passed() {
+    "with a whole-split p below {split.alarm_level}"
+  } else if look?.failed_date is some(date) {
+    "on {date}"
+  } else {
+    return "Traffic split: passed\n{whole}"
+  }
 
-  failed_p = if check.have_shares_passed() { "a whole-split p" } else { "an adjusted p" }
   """
-    Traffic split: FAILED, with {failed_p} below {split.alarm_level}.
+    Traffic split: FAILED, {cause}.
     Visitors weren't divided as planned, so don't rely on the effects below.
     {whole}
     """
@@ -117,6 +127,7 @@ fn criteria_summary(results: Readout) -> Text {
     == "Effects are in percentage points, against the first row.\n"
       + "Intervals: {used.confidence.without_exponent()}% confidence, "
       + "corrected for {others.with_noun("comparison", "comparisons")}.\n"
+      + look_line(results.look)
       + "Smallest gain worth having: {used.min_gain.without_exponent()}.\n"
 
   confidence = results.criteria.confidence.without_exponent()
@@ -124,9 +135,14 @@ fn criteria_summary(results: Readout) -> Text {
   """
     Effects are in percentage points, against the first row.
     Intervals: {confidence}% confidence, corrected for {comparisons}.
-    Smallest gain worth having: {results.criteria.min_gain.without_exponent()}.
+    {look_line(results.look)}Smallest gain worth having: {results.criteria.min_gain.without_exponent()}.
 
     """
+}
+
+fn look_line(look: Look?) -> Text {
+  Look { number, planned, .. } = look else return ""
+  "Look {number} of {planned}: corrected by a further factor of {factor(number, planned)}.\n"
 }
 
 fn effect_rows(results: Readout) -> List<List<Text>> {
@@ -176,7 +192,7 @@ fn verdict_rows(results: Readout) -> List<List<Text>> {
   claim result[0] == ["Variant", "Verdict", "Why"]
 
   // **No winner is named when the split fails.**
-  claim if has_failed(results.split) {
+  claim if is_failed_split(results.split, results.look) {
     every cells in result[1..] { cells.size == 3 and cells[1] == "undecided" }
   }
 
@@ -202,9 +218,10 @@ spec fn is_true_wording(verdict: Str, why: Str, evidence: Comparison, results: R
   gain = results.criteria.min_gain / 100.0
   sold_more = outsells(evidence.variant, evidence.control)
   sold_less = outsells(evidence.control, evidence.variant)
+  is_split_failed = is_failed_split(results.split, results.look)
   match why {
-    "the traffic split failed its check" => verdict == "undecided" and has_failed(results.split)
-    _ if has_failed(results.split) => false
+    "the traffic split failed its check" => verdict == "undecided" and is_split_failed
+    _ if is_split_failed => false
     "it sells more, by enough to be worth having" =>
       verdict == "better" and sold_more and low > gain
     "it sells less" => verdict == "worse" and sold_less and high < 0.0
@@ -244,7 +261,7 @@ fn decimal_places(results: Readout) -> Places {
 }
 
 fn shows_findings(results: Readout, places: Places) -> Bool {
-  is_split_sound = results.split.has_passed()
+  is_split_sound = results.has_split_passed()
   results.rows.all(row => {
     real = row.comparison.interval
     shown = Interval { low: as_printed(real.low, places), high: as_printed(real.high, places) }

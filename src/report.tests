@@ -1,5 +1,5 @@
 import ./experiment { Variant, Weight }
-import ./helpers { sample, variant }
+import ./helpers { march, sample, variant }
 import ./readout { Confidence, Criteria, Points }
 
 // The report's lines, with one space between their words.
@@ -7,8 +7,9 @@ fn lines_for(
   variants: [Variant],
   min_gain: Points = 0.0,
   confidence: Confidence = 95.0,
+  look: Look? = none,
 ) -> List<Text> {
-  results = Readout.new(Experiment.new(variants), Criteria { min_gain, confidence })
+  results = Readout.new(Experiment.new(variants), Criteria { min_gain, confidence }, look)
   render(results).lines().map(line => line.words().list().join(" "))
 }
 
@@ -157,4 +158,23 @@ test "the printed p of a share says whether the split failed" {
     is_below = p < 0.001 or (p == 0.001 and printed.starts_with("<"))
     expect is_below == lines[0].contains("FAILED")
   }
+}
+
+test "a look is named after the intervals, with its factor" {
+  (number, planned, further) = each((2, 14, 26), (14, 14, 2), (1, 1, 1))
+  look = Look { date: march(number), number, planned, failed_date: none }
+  expect lines_for(six_pages(100), look: look)[13..16] == [
+    "Intervals: 95% confidence, corrected for 5 comparisons.",
+    "Look {number} of {planned}: corrected by a further factor of {further}.",
+    "Smallest gain worth having: 0.",
+  ]
+}
+
+test "a date that failed silences every page, and is named unless the totals fail too" {
+  look = Look { date: march(3), number: 3, planned: 7, failed_date: march(2) }
+  (weight, cause) = each((100, "on 2027-03-02"), (110, "with an adjusted p below 0.001"))
+  lines = lines_for(six_pages(weight), look: look)
+  expect lines[0] == "Traffic split: FAILED, {cause}."
+  expect lines[1].starts_with("Visitors weren't divided") and lines[2].starts_with("Whole split")
+  expect lines.last_items(5) == List.filled(5, "page undecided the traffic split failed its check")
 }
