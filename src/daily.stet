@@ -1,0 +1,68 @@
+// Adds up a running experiment's daily counts.
+import time { Date }
+import ./experiment { Experiment, Problem, Sample, Variant }
+
+// One variant's new counts on one date. `variant` is its position in the experiment.
+pub data Entry { date: Date, variant: Size, sample: Sample }
+
+// A date's own counts, and the totals up to and including it.
+pub data Day { date: Date, alone: Experiment, so_far: Experiment }
+
+// The distinct dates, oldest first.
+pub fn dates_of(entries: [Entry]) -> List<Date> {
+  Set.of(entries.map(entry => entry.date)).keys().sorted()
+}
+
+// Only the names and weights of the `plan` are used.
+pub fn Day.new(date: Date, plan: [Variant], entries: [Entry]) -> Day {
+  // **Later dates have no part in a day's counts.**
+  claim if succeeds {
+    result.date == date
+      and is_tally(result.alone, plan, entries.filter(entry => entry.date == date))
+      and is_tally(result.so_far, plan, entries.filter(entry => entry.date <= date))
+  }
+
+  Day {
+    date,
+    alone: tally(plan, entries.filter(entry => entry.date == date)),
+    so_far: tally(plan, entries.filter(entry => entry.date <= date)),
+  }
+}
+
+// **Every entry is counted exactly once,** for its own variant.
+pub spec fn is_tally(experiment: Experiment, plan: [Variant], entries: [Entry]) -> Bool {
+  experiment.variants.size == plan.size and every at, variant in experiment.variants {
+    variant.name == plan[at].name
+      and variant.weight == plan[at].weight
+      and is_sum_for(at, variant.sample, entries)
+  }
+}
+
+spec fn is_sum_for(variant: Int, sum: Sample, entries: [Entry]) -> Bool {
+  own = entries.filter(entry => entry.variant == variant)
+  sum.visitors == own.sum(entry => entry.sample.visitors)
+    and sum.purchases == own.sum(entry => entry.sample.purchases)
+}
+
+fn tally(plan: [Variant], entries: [Entry]) -> Experiment {
+  claim if succeeds { is_tally(result, plan, entries) }
+
+  sums = add_up(entries, plan.size)
+  Experiment.new(List.filled_by(plan.size, at => Variant { ..plan[at], sample: sums[at] }))
+}
+
+// Returns each variant's counts, which are zero if it has no entry.
+pub fn add_up(entries: [Entry], variant_count: Size) -> List<Sample> {
+  claim if succeeds {
+    result.size == variant_count and every at, sum in result { is_sum_for(at, sum, entries) }
+  }
+
+  var sums = List.filled(variant_count, Sample { visitors: 0, purchases: 0 })
+  for entry in entries {
+    sum = sums[entry.variant]
+    visitors = sum.visitors.checked_add(entry.sample.visitors) else fail Problem.too_many_visitors
+    sums[entry.variant] = Sample { visitors, purchases: sum.purchases + entry.sample.purchases }
+  }
+
+  sums
+}

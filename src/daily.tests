@@ -1,0 +1,36 @@
+import ./helpers { march, sample, variant }
+
+fn entry(day: Int, position: Size, counts: Sample) -> Entry {
+  Entry { date: march(day), variant: position, sample: counts }
+}
+
+fn samples(experiment: Experiment) -> List<Sample> { experiment.variants.map(page => page.sample) }
+
+fn two_pages() -> List<Variant> { [variant(sample(7, 7), 3), variant(sample(7, 7), 1)] }
+
+test "a day has its own counts and the totals so far, and a missing entry is zero" {
+  entries = [
+    entry(4, 1, sample(100, 1000)),
+    entry(1, 1, sample(2, 20)),
+    entry(2, 0, sample(4, 40)),
+    entry(1, 0, sample(1, 10)),
+  ]
+
+  expect dates_of(entries) == [march(1), march(2), march(4)]
+  day = Day.new(march(2), two_pages(), entries)
+  expect samples(day.alone) == [sample(4, 40), sample(0, 0)]
+  expect samples(day.so_far) == [sample(5, 50), sample(2, 20)]
+  expect day.alone.variants.map(page => page.weight) == [3, 1]
+}
+
+test "visitors add up to the largest Int and no further, in one variant or across two" {
+  (most, position) = (Int.max_value(), each(0, 1))
+  entries = [
+    entry(1, 0, sample(most - 1, most - 1)),
+    entry(2, position, sample(1, 1)),
+    entry(3, position, sample(1, 1)),
+  ]
+
+  expect Day.new(march(2), two_pages(), entries).so_far.total == sample(most, most)
+  expect Day.new(march(3), two_pages(), entries) fails :too_many_visitors
+}
