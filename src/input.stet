@@ -1,7 +1,10 @@
-// Reads an experiment from CSV, with one row for each variant.
+// Reads an experiment from CSV, with one row for each variant, or for each variant and date.
 import csv
+import time { Date }
 import unicode
-import ./experiment { Count, Experiment, Name, Sample, Variant, Weight, name_key }
+import ./daily { Day, Entry }
+import ./experiment { Count, Experiment, Name, Problem, Sample, Variant, Weight, name_key }
+import ./look { Looks }
 
 pub data Invalid { message: Text }
 
@@ -10,21 +13,21 @@ const columns: List<Text> = ["variant", "visitors", "purchases", "split"]
 type Split = Decimal(9)
 
 // A split that can't be read is none. It's only refused once the row is known not to be a total,
-// whose split is often blank.
-data Row { line: Int, name: Name, sample: Sample, weight: Weight? }
+// whose split is often blank. Dates are only read with --looks.
+data Row { line: Int, date: Date?, name: Name, sample: Sample, weight: Weight? }
 
 // `chosen` is the name of the control, if the user gave one.
 pub fn parse(text: Str, chosen: Text? = none) -> Experiment {
   // **Exact totals.** Moving the control loses no row and repeats none.
   claim if succeeds {
-    last read_table(text) returned rows
+    last read_table(text, _) returned rows
       and (last to_variants(rows) returned listed and is_permutation(result.variants, listed))
       and result.total.visitors == rows.sum(row => row.sample.visitors)
   }
 
   // **No total is read as a page.**
   claim if succeeds {
-    last read_table(text) returned rows and every row in rows { not is_total(row, rows, chosen) }
+    last read_table(text, _) returned rows and every row in rows { not is_total(row, rows, chosen) }
   }
 
   // **The control is the one that was asked for,** and the rest keep their order.
@@ -35,16 +38,75 @@ pub fn parse(text: Str, chosen: Text? = none) -> Experiment {
         and result.variants == [listed[at]] + listed[..at] + listed[at + 1..])
   }
 
-  rows = read_table(text) catch csv.ParseError(e) { fail Invalid { message: "{e}" } }
+  rows = read_table(text, is_daily: false) catch csv.ParseError(e) {
+    fail Invalid { message: "{e}" }
+  }
+
   control_at = find_control(rows, chosen)
   refuse_total(rows, chosen)
   var variants = to_variants(rows)
-  if control_at > 0 {
-    control = variants.remove(control_at)
-    variants.insert(0, control)
+  move_to_front(edit variants, control_at)
+  Experiment.new(variants) catch e { fail Invalid { message: e.message } }
+}
+
+// Reads a running experiment, and returns its days, oldest first.
+pub fn parse_daily(text: Str, planned: Looks, chosen: Text? = none) -> List<Day> {
+  rows = read_table(text, is_daily: true) catch csv.ParseError(e) {
+    fail Invalid { message: "{e}" }
   }
 
-  Experiment.new(variants) catch e { fail Invalid { message: e.message } }
+  to_days(rows, planned, chosen) catch Problem(e) { fail Invalid { message: e.message } }
+}
+
+fn to_days(rows: [Row], planned: Looks, chosen: Text?) -> List<Day> {
+  earliest = rows.filter_map(row => row.date).min() else fail Problem.too_few_variants
+  var first_rows = rows.filter(row => row.date == earliest)
+  move_to_front(edit first_rows, find_control(first_rows, chosen))
+  entries = to_entries(rows, first_rows)
+  refuse_total(with_totals(first_rows, entries), chosen)
+
+  plan = to_variants(first_rows)
+  for at, row in rows { refuse_changed_split(row, plan[entries[at].variant]) }
+
+  dates = daily.dates_of(entries)
+  if dates.size > planned {
+    fail Invalid { message: "there are {dates.size} dates, but --looks planned only {planned}" }
+  }
+
+  dates.map(date => Day.new(date, plan, entries))
+}
+
+fn to_entries(rows: [Row], first_rows: [Row]) -> List<Entry> {
+  var positions = Map<Text, Size>()
+  for at, row in first_rows { positions[name_key(row.name)] = at }
+
+  rows.map(row => {
+    variant = positions.get(name_key(row.name))
+      else fail invalid_row(row.line, "{row.name} has no row on the earliest date")
+    Entry { date: row.date else panic("daily rows have dates"), variant, sample: row.sample }
+  })
+}
+
+// Gives each variant's first row its totals over the whole file.
+fn with_totals(first_rows: [Row], entries: [Entry]) -> List<Row> {
+  totals = daily.add_up(entries, first_rows.size)
+  List.filled_by(first_rows.size, at => Row { ..first_rows[at], sample: totals[at] })
+}
+
+fn refuse_changed_split(row: Row, planned: Variant) {
+  if weight_of(row) != planned.weight {
+    fail invalid_row(
+      row.line,
+      "the split of {row.name} has changed since the earliest date, and pooling would mislead",
+    )
+  }
+}
+
+fn move_to_front<T>(edit items: List<T>, at: Size) {
+  if at > 0 {
+    item = items.remove(at)
+    items.insert(0, item)
+  }
 }
 
 // Exports are often sorted by name, and comparing with the wrong row would reverse the verdicts.
@@ -98,30 +160,34 @@ fn to_variants(rows: [Row]) -> List<Variant> {
     }
   }
 
-  rows.map(row => {
-    weight = row.weight else fail invalid_row(
-      row.line,
-      "split must be a number from 0.000000001 to 9223372036, with at most 9 decimals",
-    )
-    Variant { name: row.name, sample: row.sample, weight }
-  })
+  rows.map(row => Variant { name: row.name, sample: row.sample, weight: weight_of(row) })
 }
 
-fn read_table(text: Str) -> List<Row> {
+fn weight_of(row: Row) -> Weight {
+  row.weight else fail invalid_row(
+    row.line,
+    "split must be a number from 0.000000001 to 9223372036, with at most 9 decimals",
+  )
+}
+
+fn read_table(text: Str, is_daily: Bool) -> List<Row> {
   claim if succeeds { last read_rows returned rows and result == rows }
 
   var reader = csv.named_reader(text, ',')
   reader.rename_columns(name => name.trim().lower_ascii())
-  for column in columns {
-    if not reader.names.has(column) {
-      fail Invalid { message: "the header has no column named {column}" }
-    }
-  }
+  for column in columns { check_has_column(reader, column) }
+  if is_daily { check_has_column(reader, "date") }
 
-  read_rows(edit reader)
+  read_rows(edit reader, is_daily)
 }
 
-fn read_rows(edit reader: csv.Reader) -> List<Row> {
+fn check_has_column(reader: csv.Reader, column: Str) {
+  if not reader.names.has(column) {
+    fail Invalid { message: "the header has no column named {column}" }
+  }
+}
+
+fn read_rows(edit reader: csv.Reader, is_daily: Bool) -> List<Row> {
   // **Every row counts.** It reads to the end, and keeps each row, in order.
   claim if succeeds {
     (last csv.Reader.next returned false)
@@ -129,15 +195,15 @@ fn read_rows(edit reader: csv.Reader) -> List<Row> {
       and read_row.calls.map(call => call.result) == result.map(row => some(row))
   }
 
-  var rows = List<Row>(), names = Set<Text>()
+  var rows = List<Row>(), seen = Set<(Date?, Text)>()
   while reader.next() {
     // The prover can find these by itself, but only by a long search.
     invariant csv.Reader.next.calls.size == rows.size
     invariant read_row.calls.map(call => call.result) == rows.map(row => some(row))
 
-    row = read_row(reader)
-    if not names.add(name_key(row.name)) {
-      fail invalid_row(row.line, "{row.name} is listed twice")
+    row = read_row(reader, is_daily)
+    if not seen.add((row.date, name_key(row.name))) {
+      fail repeated_row(row, has_dates: reader.names.has("date"))
     }
 
     rows.push(row)
@@ -146,7 +212,17 @@ fn read_rows(edit reader: csv.Reader) -> List<Row> {
   rows
 }
 
-fn read_row(row: csv.Reader) -> Row {
+fn repeated_row(row: Row, has_dates: Bool) -> Invalid {
+  detail: Text = match row.date {
+    some(date) => " on {date}"
+    none if has_dates => "; to read one row for each date, use --looks"
+    none => ""
+  }
+
+  invalid_row(row.line, "{row.name} is listed twice{detail}")
+}
+
+fn read_row(row: csv.Reader, is_daily: Bool) -> Row {
   // **The name and each count are the ones in their own columns.**
   claim if succeeds {
     cell(row, "variant") == result.name
@@ -154,7 +230,10 @@ fn read_row(row: csv.Reader) -> Row {
       and cell(row, "purchases").to_int() == result.sample.purchases
   }
 
+  claim if succeeds and is_daily { result.date == Date.parse(cell(row, "date")) }
+
   name = read_name(row)
+  date = if is_daily { some(read_date(row)) } else { none }
   visitors = read_count(row, "visitors")
   purchases = read_count(row, "purchases")
   if purchases > visitors {
@@ -162,7 +241,7 @@ fn read_row(row: csv.Reader) -> Row {
   }
 
   weight = parse_weight(cell(row, "split"))
-  Row { line: row.line, name, sample: Sample { visitors, purchases }, weight }
+  Row { line: row.line, date, name, sample: Sample { visitors, purchases }, weight }
 }
 
 fn read_name(row: csv.Reader) -> Name {
@@ -170,6 +249,11 @@ fn read_name(row: csv.Reader) -> Name {
   if name_key(name).is_empty() { fail invalid_row(row.line, "the variant has no name") }
 
   Name.of(name) else fail invalid_row(row.line, "{name} is a name for a sum, so leave that row out")
+}
+
+fn read_date(row: csv.Reader) -> Date {
+  Date.parse(cell(row, "date"))
+    else fail invalid_row(row.line, "date must be a real date, written as YYYY-MM-DD")
 }
 
 fn read_count(row: csv.Reader, column: Str) -> Count {

@@ -1,4 +1,5 @@
 import tasks
+import ./helpers { march }
 
 const header = "variant,visitors,purchases,split\n"
 
@@ -155,4 +156,94 @@ test "only the chosen row, or one named control, may be the sum of the others" {
   expect refusal("{pages}Old,100,12,2", "a").starts_with("line 4: Old is the sum of the others")
   expect refusal("{pages}Old,100,12,2", "Odl").starts_with("--control is \"Odl\"")
   expect refusal("{pages}Total,100,12,2", "Total").starts_with("line 4: Total is a name for a sum")
+}
+
+fn daily_refusal(rows: Str, chosen: Text? = none) -> Text {
+  _ = parse_daily("date,{header}{rows}", 2, chosen) catch e { return e.message }
+  "accepted"
+}
+
+const first_day = "2027-03-01,a,50,3,1\n2027-03-01,b,50,9,1\n"
+
+test "the earliest date sets the variants' spelling, order and control, wherever its rows are" {
+  text = """
+    Date,{header}2027-03-02,CONTROL,100,0,2.0
+    2027-03-01,b,1,0,1
+    2027-03-02,A,200,0,3
+     2027-03-01 ,a,2,0,3
+    2027-03-01,Control,4,0,2
+    """
+  (chosen, expected) =
+    each((none, "Control 104, b 1, a 202"), (some("A"), "a 202, b 1, Control 104"))
+  days = parse_daily(text, 2, chosen)
+  expect days.map(day => day.date) == [march(1), march(2)]
+  expect days[1].so_far.variants.map(page => "{page.name} {page.sample.visitors}").join(", ")
+    == expected
+}
+
+test "a date that isn't real, or is written another way, is refused" {
+  date = each(
+    "",
+    "2027-02-29",
+    "2100-02-29",
+    "2027-04-31",
+    "2027-13-01",
+    "2027-03-00",
+    "2027-3-1",
+    "01/03/2027",
+    "20270301",
+    "+027-03-01",
+    "-027-03-01",
+    "2027-+3-01",
+    "2027-03-01T00:00",
+  )
+  expect daily_refusal("{first_day}{date},a,1,0,1")
+    == "line 4: date must be a real date, written as YYYY-MM-DD"
+}
+
+expect daily_refusal("{first_day}2028-02-29,a,1,0,1") == "accepted"
+expect daily_refusal("{first_day}9999-12-31,a,0,0,1.000") == "accepted"
+expect daily_refusal("{first_day}2027-03-01,A,1,0,1") == "line 4: A is listed twice on 2027-03-01"
+expect daily_refusal("{first_day}2027-03-02,c,0,0,1") == "line 4: c has no row on the earliest date"
+expect daily_refusal("{first_day}2027-02-28,a,1,0,1") == "line 3: b has no row on the earliest date"
+expect daily_refusal("{first_day}2027-03-02,a,1,0,").starts_with("line 4: split must be a number")
+expect daily_refusal("{first_day}2027-03-02,a,1,2,1").ends_with("more purchases than visitors")
+expect daily_refusal(first_day, "c").starts_with("--control is \"c\"")
+expect parse_daily(header, 2) fails Invalid { message: "the header has no column named date" }
+
+expect daily_refusal("{first_day}2027-03-02,a,1,0,1\n2027-03-03,a,1,0,1")
+  == "there are 3 dates, but --looks planned only 2"
+
+expect daily_refusal("{first_day}2027-03-02,a,1,0,50\n2027-03-02,b,1,0,50")
+  == "line 4: the split of a has changed since the earliest date, and pooling would mislead"
+
+test "daily rows need two variants, and visitors that can be counted" {
+  expect daily_refusal(each("", "2027-03-01,a,1,0,1\n2027-03-02,a,1,0,1"))
+    == "an experiment needs a control and at least one other variant"
+  expect daily_refusal("{first_day}2027-03-02,a,{Int.max_value() - each(0, 99)},0,1")
+    == "the visitors add up to more than can be counted"
+}
+
+test "only a variant's totals over the whole file can make it the sum of the others" {
+  later = "2027-03-02,a,10,1,1\n2027-03-02,b,10,1,1\n"
+  expect daily_refusal("{first_day}2027-03-01,c,100,12,2\n{later}") == "accepted"
+
+  // It's the sum on neither date alone.
+  split = each("2", "")
+  rows = "{first_day}2027-03-01,c,101,12,{split}\n{later}2027-03-02,c,19,2,{split}"
+  expect daily_refusal(rows) == "line 4: c is the sum of the others, so leave that row out"
+  if split == "2" { expect daily_refusal(rows, "c") == "accepted" }
+}
+
+test "without --looks dates are ignored, but a repeated variant suggests it" {
+  expect refusal("date,{header}soon,a,1,0,1\n2027-03-02,b,1,0,1") == "accepted"
+  expect refusal("Date,{header}{first_day}2027-03-02,a,1,0,1")
+    == "line 4: a is listed twice; to read one row for each date, use --looks"
+}
+
+test "damaged daily input is read or refused, with no panic" (position: u16, new_byte: u8?) {
+  var bytes = copy "{first_day}2027-03-02,b,12,3,1\n".bytes
+  index = Int(position) % bytes.size
+  if new_byte is some(byte) { bytes[index] = byte } else { bytes.truncate(index) }
+  _ = daily_refusal(bytes.utf8_lossy())
 }
