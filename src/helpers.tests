@@ -1,4 +1,5 @@
 import time { Date }
+import ./daily { Day, Entry }
 import ./experiment { Count, Sample, Variant, Weight }
 
 pub fn sample(purchases: Count, visitors: Count) -> Sample { Sample { visitors, purchases } }
@@ -8,6 +9,19 @@ pub fn variant(counts: Sample, weight: Weight = 1) -> Variant {
 }
 
 pub fn march(day: Int) -> Date { Date.of(2027, 3, day) else panic("March has 31 days") }
+
+// Each list has one date's counts, from 1 March on, for variants with equal splits.
+pub fn days_of(counts: [List<Sample>]) -> List<Day> {
+  var entries = List<Entry>()
+  for at, day in counts {
+    for position, own in day {
+      entries.push(Entry { date: march(at + 1), variant: position, sample: own })
+    }
+  }
+
+  plan = counts[0].map(own => variant(own))
+  daily.dates_of(entries).map(date => Day.new(date, plan, entries))
+}
 
 pub fn is_close(value: F64, expected: F64) -> Bool { (value - expected).abs() <= expected * 1e-10 }
 

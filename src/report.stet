@@ -37,7 +37,7 @@ pub fn render(results: Readout) -> Text {
 
 fn split_summary(check: SplitCheck, look: Look?) -> Text {
   claim result.starts_with(
-    if has_failed_share(check) {
+    if has_failed_share(check, 0.001) {
       "Traffic split: FAILED, with an adjusted p"
     } else if has_failed(check) {
       "Traffic split: FAILED, with a whole-split p"

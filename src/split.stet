@@ -29,12 +29,14 @@ pub type SplitCheck { pub readonly shares: List<Share>, pub readonly whole: Whol
     == (@shares.size >= 3 and every share in @shares { share.plain.method == :approximate })
 
 // The rule as README.md words it, apart from the code's `has_passed` and `alarm_level`.
-pub spec fn has_failed(split: SplitCheck) -> Bool {
-  has_failed_share(split) or (split.whole is :chi_square(p) and p < 0.001)
+pub spec fn has_failed(split: SplitCheck) -> Bool { has_failed_at(split, 0.001) }
+
+pub spec fn has_failed_at(split: SplitCheck, level: F64) -> Bool {
+  has_failed_share(split, level) or (split.whole is :chi_square(p) and p < level)
 }
 
-pub spec fn has_failed_share(split: SplitCheck) -> Bool {
-  any share in split.shares { share.adjusted_p < 0.001 }
+pub spec fn has_failed_share(split: SplitCheck, level: F64) -> Bool {
+  any share in split.shares { share.adjusted_p < level }
 }
 
 // Each test is of its own variant's visitors and planned share, among all of the experiment's.
@@ -48,17 +50,17 @@ pub spec fn is_check_of(split: SplitCheck, experiment: Experiment) -> Bool {
   }
 }
 
-pub fn SplitCheck.has_passed(self) -> Bool {
-  claim result == not has_failed(self)
+pub fn SplitCheck.has_passed(self, level: Probability = alarm_level) -> Bool {
+  claim result == not has_failed_at(self, level)
 
-  if @whole is :chi_square(p) and p < alarm_level { return false }
-  @have_shares_passed()
+  if @whole is :chi_square(p) and p < level { return false }
+  @have_shares_passed(level)
 }
 
-pub fn SplitCheck.have_shares_passed(self) -> Bool {
-  claim result == not has_failed_share(self)
+pub fn SplitCheck.have_shares_passed(self, level: Probability = alarm_level) -> Bool {
+  claim result == not has_failed_share(self, level)
 
-  @shares.all(share => share.adjusted_p >= alarm_level)
+  @shares.all(share => share.adjusted_p >= level)
 }
 
 pub fn check(experiment: Experiment) -> SplitCheck {

@@ -1,0 +1,57 @@
+// Takes one look at a running experiment for each of its dates.
+import time { Date }
+import ./daily { Day }
+import ./look { Look, Looks }
+import ./readout { Criteria, Readout }
+import ./split { SplitCheck, has_failed_at, is_check_of }
+
+// The three lists have an item for each date. `date_checks` are of each date's visitors alone.
+pub type History {
+  pub readonly planned: Looks,
+  pub readonly days: List<Day>,
+  pub readonly date_checks: List<SplitCheck>,
+  pub readonly looks: List<Readout>,
+}
+  claim 1 <= @days.size <= @planned
+  claim @date_checks.size == @days.size and @looks.size == @days.size
+  claim every at, day in @days { is_check_of(@date_checks[at], day.alone) }
+  // **Each date is one look at the totals so far,** and takes its own share of the error.
+  claim every at, results in @looks {
+    results.experiment == @days[at].so_far
+      and results.look is some(look)
+      and look.date == @days[at].date
+      and look.number == at + 1
+      and look.planned == @planned
+  }
+  // **A date that fails alone fails its look and every later one,** and no earlier one.
+  claim every at, results in @looks {
+    results.look?.failed_date == first_failure(@days, @date_checks[..at + 1], @planned)
+  }
+
+// The rule as README.md words it.
+spec fn first_failure(days: [Day], checks: [SplitCheck], planned: Looks) -> Date? {
+  at = try checks.find_where(check => has_failed_at(check, 0.001 / F64(planned)))
+  days.get(at)?.date
+}
+
+pub fn History.new(take days: List<Day>, planned: Looks, criteria: Criteria) -> History {
+  require 1 <= days.size <= planned
+  claim result.days == old days and result.planned == planned
+  claim every results in result.looks { identical(results.criteria, criteria) }
+
+  date_checks = days.map(day => split.check(day.alone))
+  date_alarm_level = split.alarm_level / F64(planned)
+  var looks = List<Readout>(), failed_date: Date? = none
+  for at, day in days {
+    if failed_date is none and not date_checks[at].has_passed(date_alarm_level) {
+      failed_date = day.date
+    }
+
+    look = Look { date: day.date, number: at + 1, planned, failed_date }
+    looks.push(Readout.new(day.so_far, criteria, look))
+  }
+
+  History { planned, days, date_checks, looks }
+}
+
+pub fn History.latest(self) -> read Readout { @looks[@looks.size - 1] }

@@ -1,0 +1,62 @@
+import random
+import ./experiment { Count }
+import ./helpers { days_of, march, sample }
+
+const criteria = Criteria { min_gain: 0.0, confidence: 95.0 }
+
+// Each list has one date's visitors, on an equal plan.
+fn history_of(traffic: [List<Count>], planned: Looks) -> History {
+  days = days_of(traffic.map(day => day.map(visitors => sample(0, visitors))))
+  History.new(days, planned, criteria)
+}
+
+fn passes(history: History) -> List<Bool> { history.looks.map(look => look.has_split_passed()) }
+
+test "a date fails alone just when its p is below 0.001 over the planned looks" {
+  // Fourteen heads in a row have a two-sided chance of 1 in 8,192.
+  traffic: List<List<Count>> = [[5000, 5000], [14, 0], [5000, 5000]]
+  expect passes(history_of(traffic, 8)) == [true, false, false]
+  expect passes(history_of(traffic, 9)) == [true, true, true]
+}
+
+test "that goes for its whole split too" {
+  // Chi-square is 19.36, so p is 0.00023, and each share passes.
+  traffic: List<List<Count>> = [List.filled(4, 100_000), [10_220, 9780, 10_220, 9780]]
+  expect passes(history_of(traffic, 4)) == [true, false]
+  expect passes(history_of(traffic, 5)) == [true, true]
+}
+
+test "totals that fail can recover, if no date fails alone" {
+  expect passes(history_of([[5180, 4820], [9990, 10_010]], 10)) == [false, true]
+}
+
+test "dates that each pass can add up to totals that fail" {
+  expect passes(history_of([[5130, 4870], [0, 0], [5130, 4870]], 3)) == [true, true, false]
+}
+
+test "two dates that cancel out still fail, and the earlier is named" {
+  history = history_of([[500, 500], [900, 100], [100, 900]], 3)
+  expect history.latest().split.has_passed()
+  expect history.looks.map(results => results.look?.failed_date) == [none, march(2), march(2)]
+}
+
+test "no look is stronger than the same totals read once" (seed: u32) {
+  set_time_limit(120s)
+  var rng = random.new(seed)
+  (size, variants) = ([20, 1000, 100_000][rng.below(3)], 2 + rng.below(2))
+  days = days_of(List.filled_by(2, _ => List.filled_by(variants, _ => {
+    sample(size / 4 + rng.below(size / 8), size + rng.below(size.isqrt() * 6))
+  })))
+
+  for results in History.new(days, [2, 3, 366][rng.below(3)], criteria).looks {
+    once = Readout.new(results.experiment, criteria)
+    expect once.has_split_passed() or not results.has_split_passed()
+    for at, row in results.rows {
+      (evidence, plain) = (row.comparison, once.rows[at].comparison)
+      expect evidence.p == plain.p and evidence.adjusted_p >= plain.adjusted_p
+      expect evidence.interval.low < plain.interval.low
+      expect evidence.interval.high > plain.interval.high
+      expect row.finding.verdict is :undecided or row.finding == once.rows[at].finding
+    }
+  }
+}
