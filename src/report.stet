@@ -3,6 +3,7 @@
 import unicode { Align }
 import ./comparison { Comparison, Interval, outsells }
 import ./experiment { Experiment, Sample }
+import ./history { History }
 import ./look { Look, factor }
 import ./probability { Probability }
 import ./readout { Finding, Readout, is_failed_split }
@@ -10,6 +11,27 @@ import ./split { SplitCheck, WholeTest, has_failed, has_failed_share, is_check_o
 
 const traffic_columns: List<Align> = [:left, :right, :right, :right, :right, :left, :right]
 const effect_columns: List<Align> = [:left, :right, :right, :right, :right, :left, :right, :right]
+
+const history_columns: List<Align> = [
+  :left,
+  :right,
+  :left,
+  :left,
+  :right,
+  :right,
+  :right,
+  :right,
+  :left,
+]
+
+pub fn render_history(history: History) -> Text {
+  // It's the latest look's own report, and a sixth section.
+  claim history.looks.last() is some(latest)
+    and result
+      == render(latest) + "\n" + unicode.format_table(history_rows(history), history_columns)
+
+  render(history.latest()) + "\n" + unicode.format_table(history_rows(history), history_columns)
+}
 
 pub fn render(results: Readout) -> Text {
   // The report is these five sections and nothing else, so their claims are about what's printed.
@@ -171,11 +193,10 @@ fn effect_rows(results: Readout) -> List<List<Text>> {
 
   for row in results.rows {
     evidence = row.comparison
-    effect = comparison.observed_effect(evidence.control, evidence.variant)
     rows.push([
       row.name,
       rate_text(evidence.variant, places),
-      effect.map(known => points(known, places)) else "-",
+      effect_text(evidence, places),
       points(evidence.interval.low, places),
       points(evidence.interval.high, places),
       evidence.method.name,
@@ -206,6 +227,64 @@ fn verdict_rows(results: Readout) -> List<List<Text>> {
   var rows: List<List<Text>> = [["Variant", "Verdict", "Why"]]
   for row in results.rows {
     rows.push([row.name, row.finding.verdict.name, reason(row.finding)])
+  }
+
+  rows
+}
+
+fn history_rows(history: History) -> List<List<Text>> {
+  // **If the latest split fails, no winner is named at any look.**
+  spec latest = history.looks[history.looks.size - 1]
+  spec is_failed = is_failed_split(latest.split, latest.look)
+  claim result.size >= 1
+  claim if is_failed {
+    every cells in result[1..] { cells.size == 9 and cells[8] == "undecided" }
+  }
+
+  // Each look's rows follow the header, oldest first.
+  claim result[1..] == history.looks.flat_map(results => look_rows(results, is_failed))
+
+  header: List<List<Text>> = [
+    ["Date", "Visitors", "Split", "Variant", "Effect", "Low", "High", "Adjusted p", "Verdict"],
+  ]
+
+  is_withheld = not history.latest().has_split_passed()
+  header + history.looks.flat_map(results => look_rows(results, is_withheld))
+}
+
+fn look_rows(results: Readout, is_withheld: Bool) -> List<List<Text>> {
+  // **Each row shows what that look's own report would.** Later dates can only withhold a verdict.
+  spec shown = decimal_places(results)
+  claim result.size == results.rows.size
+  claim every at, row in results.rows {
+    result[at] is [_, visitors, outcome, name, _, low, high, adjusted_p, verdict]
+      and visitors == "{results.experiment.total.visitors}"
+      and outcome
+        == (if is_failed_split(results.split, results.look) { "FAILED" } else { "passed" })
+      and name == row.name
+      and low == points(row.comparison.interval.low, shown)
+      and high == points(row.comparison.interval.high, shown)
+      and adjusted_p == p_text(row.comparison.adjusted_p)
+      and verdict == if is_withheld { "undecided" } else { row.finding.verdict.name }
+  }
+
+  look = results.look else panic("each of a history's readouts has a look")
+  places = decimal_places(results)
+  split_text = if results.has_split_passed() { "passed" } else { "FAILED" }
+  var rows = List<List<Text>>()
+  for row in results.rows {
+    evidence = row.comparison
+    rows.push([
+      "{look.date}",
+      "{results.experiment.total.visitors}",
+      split_text,
+      row.name,
+      effect_text(evidence, places),
+      points(evidence.interval.low, places),
+      points(evidence.interval.high, places),
+      p_text(evidence.adjusted_p),
+      if is_withheld { "undecided" } else { row.finding.verdict.name },
+    ])
   }
 
   rows
@@ -271,6 +350,11 @@ fn shows_findings(results: Readout, places: Places) -> Bool {
 
 fn as_printed(effect: F64, places: Places) -> F64 {
   points(effect, places).to_float() else panic("an interval's ends are finite")
+}
+
+fn effect_text(evidence: Comparison, places: Places) -> Text {
+  effect = comparison.observed_effect(evidence.control, evidence.variant) else return "-"
+  points(effect, places)
 }
 
 fn points(effect: F64, places: Places) -> Text {

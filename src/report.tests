@@ -1,5 +1,7 @@
+import random
 import ./experiment { Variant, Weight }
-import ./helpers { march, sample, variant }
+import ./helpers { days_of, march, sample, variant }
+import ./look { Looks }
 import ./readout { Confidence, Criteria, Points }
 
 // The report's lines, with one space between their words.
@@ -177,4 +179,57 @@ test "a date that failed silences every page, and is named unless the totals fai
   expect lines[0] == "Traffic split: FAILED, {cause}."
   expect lines[1].starts_with("Visitors weren't divided") and lines[2].starts_with("Whole split")
   expect lines.last_items(5) == List.filled(5, "page undecided the traffic split failed its check")
+}
+
+// Each list has one date's counts.
+fn history_of(counts: [List<Sample>], planned: Looks) -> History {
+  History.new(days_of(counts), planned, Criteria { min_gain: 0.0, confidence: 95.0 })
+}
+
+test "each look has its own decimals, and no effect while a page has no visitors" {
+  counts: List<List<Sample>> = [
+    [sample(0, 1), sample(0, 0)],
+    [sample(30, 10_000_000), sample(3, 10_000_000)],
+  ]
+
+  rows = history_rows(history_of(counts, 2)).map(cells => cells.join(" "))
+  expect rows[1] == "2027-03-01 1 passed page - -100.00 +100.00 1.0000 undecided"
+  expect rows[2].starts_with("2027-03-02 20000001 passed page -0.00027 -0.000")
+}
+
+test "an earlier verdict stays in its row, but the latest look decides the report" {
+  counts: List<List<Sample>> = [
+    [sample(300, 10_000), sample(500, 10_000)],
+    [sample(500, 10_000), sample(300, 10_000)],
+  ]
+
+  history = history_of(counts, 5)
+  expect history_rows(history).map(cells => cells[8]) == ["Verdict", "better", "undecided"]
+  expect render_history(history).contains("\npage     undecided  the counts allow")
+}
+
+test "a look's rows match its own report, and later dates can only withhold them" (seed: u32) {
+  // The visitors are uneven enough that splits often fail, by their totals or by a date.
+  var rng = random.new(seed)
+  counts = List.filled_by(4, _ => {
+    List.filled_by(3, _ => sample(200 + rng.below(300), 10_000 + rng.below(700)))
+  })
+
+  whole = history_of(counts, 4 + rng.below(2))
+  rows = history_rows(whole)
+  expect rows.size == 1 + 4 * 2
+  for at, cells in rows[1..] {
+    (day, position) = (at / 2 + 1, at % 2)
+    own = history_of(counts[..day], whole.planned).latest()
+    effects = effect_rows(own)[position + 2]
+    expect cells[0] == "{march(day)}"
+    expect cells[1] == "{counts[..day].sum(pages => pages.sum(page => page.visitors))}"
+    expect render(own).starts_with("Traffic split: {cells[2]}")
+    expect cells[4..7] == effects[2..5] and cells[7] == effects[7]
+    if render(whole.latest()).contains("FAILED") {
+      expect cells[8] == "undecided"
+    } else {
+      expect cells[8] == verdict_rows(own)[position + 1][1]
+    }
+  }
 }
