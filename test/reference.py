@@ -96,13 +96,22 @@ def finding(low, high, gain):
     return "undecided the counts allow both a loss and a worthwhile gain"
 
 
+def run_program(text, gain, confidence, *options):
+    command = [os.environ["PROGRAM"], "--min-gain", str(gain), "--confidence", str(confidence)]
+    run = subprocess.run([*command, *options], input=text, text=True, capture_output=True)
+    sections = [[line.split() for line in part.splitlines()] for part in run.stdout.split("\n\n")]
+    return run.returncode, sections
+
+
 def check(rows, gain, confidence):
     text = "variant,visitors,purchases,split\n" + "".join(
         f"v{i},{n},{x},{weight}\n" for i, (n, x, weight) in enumerate(rows)
     )
-    command = [os.environ["PROGRAM"], "--min-gain", str(gain), "--confidence", str(confidence)]
-    run = subprocess.run(command, input=text, text=True, capture_output=True)
-    sections = [[line.split() for line in part.splitlines()] for part in run.stdout.split("\n\n")]
+    code, sections = run_program(text, gain, confidence)
+    return check_report(text, code, sections, rows, gain, confidence)
+
+
+def check_report(text, code, sections, rows, gain, confidence, factor=1, failed_date=None):
     summary, traffic, criteria, effects, verdicts = sections
     stated = f"Intervals: {confidence}% confidence, corrected for {len(rows) - 1}"
     assert criteria[1][:-1] == stated.split() and criteria[2][-1] == f"{gain}.", text
@@ -133,11 +142,13 @@ def check(rows, gain, confidence):
         check_p(summary[-1][-1], p)
         if is_sound and p < 0.001:
             is_sound, outcome = False, "FAILED, with a whole-split p below 0.001."
-    assert run.returncode == (0 if is_sound else 1), text
+    if is_sound and failed_date:
+        is_sound, outcome = False, f"FAILED, on {failed_date}."
+    assert code == (0 if is_sound else 1), text
     assert summary[0][2:] == outcome.split(), text
 
     (n0, x0, _), others = rows[0], rows[1:]
-    tail = (1 - confidence / 100) / len(others) / 2
+    tail = (1 - confidence / 100) / (len(others) * factor) / 2
     seen = set()
     for (n1, x1, _), line, verdict in zip(others, effects[2:], verdicts[1:], strict=True):
         sold, both = x0 + x1, n0 + n1
@@ -151,7 +162,7 @@ def check(rows, gain, confidence):
         assert abs(float(line[1].rstrip("%")) - 100 * x1 / n1) < 0.0051, text
         assert abs(float(line[2]) - 100 * (x1 / n1 - x0 / n0)) < 0.0051, text
         check_p(line[6], p)
-        check_p(line[7], min(1, p * len(others)))
+        check_p(line[7], min(1, p * len(others) * factor))
 
         low, high = float(line[3]), float(line[4])
         check_lower_limit(method, (x1, n1, x0, n0), low, tail)
@@ -180,7 +191,75 @@ def check_random(experiments, fewest, most):
     assert len(wordings) == 6, f"each reason should be given, but there were only {wordings}"
 
 
+def lowest_split_p(rows):
+    total, whole = sum(row[0] for row in rows), sum(row[2] for row in rows)
+    shares = [share_test(n, total, weight, whole) for n, _, weight in rows]
+    lowest = min(p for _, p in shares) * (1 if len(rows) == 2 else len(rows))
+    if len(rows) == 2 or any(method == "exact" for method, _ in shares):
+        return lowest
+    return min(lowest, whole_split_p(rows, total, whole))
+
+
+def check_daily(days, planned, gain, confidence):
+    """Reads the experiment after each day, as a team would. Returns how the splits came out."""
+    totals = [(0, 0, weight) for _, _, weight in days[0]]
+    lines, history, failed_date, outcomes = [], [], None, set()
+    for number, day in enumerate(days, 1):
+        date = f"2027-{number:02}-{20 - number}"
+        for i, (n, x, weight) in enumerate(day):
+            if number == 1:
+                lines.append(f"{date},v{i},{n},{x},{weight}\n")
+            elif n > 0:
+                lines.insert(rng.randint(0, len(lines)), f"{date},V{i},{n},{x},{weight}.0\n")
+        totals = [(a[0] + b[0], a[1] + b[1], a[2]) for a, b in zip(totals, day)]
+        if not failed_date and lowest_split_p(day) < 0.001 / planned:
+            failed_date = date
+
+        text = "date,variant,visitors,purchases,split\n" + "".join(lines)
+        code, (*sections, table) = run_program(text, gain, confidence, "--looks", str(planned))
+        factor = 2 * (planned - 1) if number < planned else min(planned, 2)
+        summary, traffic, criteria, effects, verdicts = sections
+        stated = f"Look {number} of {planned}: corrected by a further factor of {factor}."
+        assert criteria.pop(2) == stated.split(), text
+        check_report(text, code, sections, totals, gain, confidence, factor, failed_date)
+
+        look = [date, traffic[-1][1], "passed" if code == 0 else "FAILED"]
+        for line, verdict in zip(effects[2:], verdicts[1:], strict=True):
+            history.append([*look, line[0], *line[2:5], line[7], verdict[1]])
+        withheld = [[*row[:-1], "undecided"] for row in history]
+        assert table[1:] == (history if code == 0 else withheld), text
+        outcomes.add(" ".join(summary[0][2:4]))
+    return outcomes
+
+
+def check_random_daily(experiments):
+    outcomes = set()
+    wordings.clear()
+    for _ in range(experiments):
+        size, spread = rng.choice([(10, 0.3), (3000, 0.03), (200_000, 0.005)])
+        pages = [
+            (rng.randint(1, 3), 0.3 + rng.uniform(-spread, spread))
+            for _ in range(rng.randint(2, 4))
+        ]
+        days = []
+        for _ in range(rng.randint(1, 5)):
+            # Some later days are so quiet that a page has no row.
+            traffic = 1 if days and rng.random() < 0.2 else size
+            day = []
+            for weight, rate in pages:
+                drawn = rng.gauss(traffic * weight, 2 * math.sqrt(traffic * weight))
+                n = max(0 if days else 1, round(drawn))
+                day.append((n, round(n * rate), weight))
+            days.append(day)
+        planned = rng.choice([len(days), len(days) + 1, 28, 366])
+        outcomes |= check_daily(days, planned, rng.choice([0, 0.2, 2]), rng.choice([80, 95, 99]))
+
+    assert outcomes == {"passed", "FAILED, with", "FAILED, on"}, outcomes
+    assert len(wordings) == 6, f"each reason should be given, but there were only {wordings}"
+
+
 rng = random.Random(1)
 wordings = set()
 check_random(120, 2, 4)
 check_random(120, 5, 12)
+check_random_daily(60)
