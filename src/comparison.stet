@@ -1,7 +1,7 @@
 // The evidence about one variant against the control, corrected for the comparisons and the look.
 part proofs/comparison
 
-import ./correction { Correction, adjusted_p, is_adjusted }
+import ./correction { Correction, adjusted_p, is_adjusted, more_tests_raise_p }
 import ./cutoff { Cutoff }
 import ./exact_margin
 import ./experiment { Sample }
@@ -72,6 +72,7 @@ pub fn Comparison.new(control: Sample, variant: Sample, correction: Correction) 
 
   outcome = significance.compare_rates(control, variant)
   adjusted = adjusted_p(outcome.p, correction.multiplier)
+  proof more_tests_raise_p(outcome.p, correction.comparisons, correction.multiplier)
   corrected = look_interval(control, variant, outcome.method, correction)
   Comparison {
     control,

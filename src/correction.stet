@@ -35,6 +35,7 @@ pub fn Correction.new(
   multiplier = comparisons * factor
   plain = Cutoff.new(error_rate / 2.0)
   corrected = Cutoff.new(error_rate_each(error_rate, comparisons) / 2.0)
+  proof more_tests_allow_less(error_rate, comparisons, multiplier)
   at_look = Cutoff.new(error_rate_each(error_rate, multiplier) / 2.0)
   Correction { error_rate, comparisons, multiplier, plain, corrected, at_look }
 }
@@ -61,6 +62,22 @@ fn error_rate_each(overall: Probability, comparisons: Comparisons) -> Probabilit
   claim result <= overall
 
   overall / F64(comparisons)
+}
+
+pub proof fn more_tests_raise_p(p: Probability, fewer: Comparisons, more: Comparisons) {
+  require fewer <= more
+  claim adjusted_p(p, fewer) <= adjusted_p(p, more)
+
+  prove 1.0 <= F64(fewer) <= F64(more)
+  prove p * F64(fewer) <= p * F64(more)
+}
+
+proof fn more_tests_allow_less(overall: Probability, fewer: Comparisons, more: Comparisons) {
+  require fewer <= more
+  claim overall / F64(more) / 2.0 <= overall / F64(fewer) / 2.0
+
+  prove 1.0 <= F64(fewer) <= F64(more)
+  prove overall / F64(more) <= overall / F64(fewer)
 }
 
 expect error_rate_each(0.5, 4) == 0.125

@@ -58,7 +58,10 @@ pub fn add_up(entries: [Entry], variant_count: Size) -> List<Sample> {
   }
 
   var sums = List.filled(variant_count, Sample { visitors: 0, purchases: 0 })
-  for entry in entries {
+  for done, entry in entries {
+    invariant sums.size == variant_count
+    invariant every at, sum in sums { is_sum_for(at, sum, entries[..done]) }
+
     sum = sums[entry.variant]
     visitors = sum.visitors.checked_add(entry.sample.visitors) else fail Problem.too_many_visitors
     sums[entry.variant] = Sample { visitors, purchases: sum.purchases + entry.sample.purchases }

@@ -130,6 +130,8 @@ pub fn Readout.new(experiment: Experiment, criteria: Criteria, look: Look? = non
   correction = Correction.new((100.0 - criteria.confidence) / 100.0, others.size, factor_of(look))
   var rows = List<Row>()
   for variant in others {
+    invariant every row in rows { identical(row.comparison.correction, correction) }
+
     evidence = Comparison.new(control.sample, variant.sample, correction)
     finding = judge(is_split_sound, evidence.interval, criteria.min_gain / 100.0)
     rows.push(Row { name: variant.name, comparison: evidence, finding })
