@@ -10,17 +10,19 @@ pub data Day { date: Date, alone: Experiment, so_far: Experiment }
 
 // The distinct dates, oldest first.
 pub fn dates_of(entries: [Entry]) -> List<Date> {
+  claim every entry in entries { result.has(entry.date) }
+  claim every date in result {
+    any entry in entries { entry.date == date }
+  }
+
+  claim every at in 1..result.size { result[at - 1] < result[at] }
+
   Set.of(entries.map(entry => entry.date)).keys().sorted()
 }
 
 // Only the names and weights of the `plan` are used.
 pub fn Day.new(date: Date, plan: [Variant], entries: [Entry]) -> Day {
-  // **Later dates have no part in a day's counts.**
-  claim if succeeds {
-    result.date == date
-      and is_tally(result.alone, plan, entries.filter(entry => entry.date == date))
-      and is_tally(result.so_far, plan, entries.filter(entry => entry.date <= date))
-  }
+  claim if succeeds { result.date == date and is_day_of(result, plan, entries) }
 
   Day {
     date,
@@ -29,8 +31,14 @@ pub fn Day.new(date: Date, plan: [Variant], entries: [Entry]) -> Day {
   }
 }
 
+// **Later dates have no part in a day's counts.**
+pub spec fn is_day_of(day: Day, plan: [Variant], entries: [Entry]) -> Bool {
+  is_tally(day.alone, plan, entries.filter(entry => entry.date == day.date))
+    and is_tally(day.so_far, plan, entries.filter(entry => entry.date <= day.date))
+}
+
 // **Every entry is counted exactly once,** for its own variant.
-pub spec fn is_tally(experiment: Experiment, plan: [Variant], entries: [Entry]) -> Bool {
+spec fn is_tally(experiment: Experiment, plan: [Variant], entries: [Entry]) -> Bool {
   experiment.variants.size == plan.size and every at, variant in experiment.variants {
     variant.name == plan[at].name
       and variant.weight == plan[at].weight
@@ -38,7 +46,7 @@ pub spec fn is_tally(experiment: Experiment, plan: [Variant], entries: [Entry]) 
   }
 }
 
-spec fn is_sum_for(variant: Int, sum: Sample, entries: [Entry]) -> Bool {
+pub spec fn is_sum_for(variant: Int, sum: Sample, entries: [Entry]) -> Bool {
   own = entries.filter(entry => entry.variant == variant)
   sum.visitors == own.sum(entry => entry.sample.visitors)
     and sum.purchases == own.sum(entry => entry.sample.purchases)

@@ -2,7 +2,7 @@
 import csv
 import time { Date }
 import unicode
-import ./daily { Day, Entry }
+import ./daily { Day, Entry, is_day_of }
 import ./experiment { Count, Experiment, Name, Problem, Sample, Variant, Weight, name_key }
 import ./look { Looks }
 
@@ -51,6 +51,11 @@ pub fn parse(text: Str, chosen: Text? = none) -> Experiment {
 
 // Reads a running experiment, and returns its days, oldest first.
 pub fn parse_daily(text: Str, planned: Looks, chosen: Text? = none) -> List<Day> {
+  claim if succeeds {
+    last read_table(text, true) returned rows
+      and (last to_days(rows, planned, chosen) returned days and result == days)
+  }
+
   rows = read_table(text, is_daily: true) catch csv.ParseError(e) {
     fail Invalid { message: "{e}" }
   }
@@ -59,6 +64,28 @@ pub fn parse_daily(text: Str, planned: Looks, chosen: Text? = none) -> List<Day>
 }
 
 fn to_days(rows: [Row], planned: Looks, chosen: Text?) -> List<Day> {
+  claim if succeeds { result.size <= planned }
+
+  // **There's a day for each date,** with the counts of just these rows.
+  claim if succeeds {
+    last to_entries(rows, firsts) returned counted
+      and last to_variants(firsts) returned variants
+      and result.map(day => day.date) == daily.dates_of(counted)
+      and every day in result { is_day_of(day, variants, counted) }
+  }
+
+  // **No total is read as a page,** going by the whole file.
+  claim if succeeds {
+    last to_entries(rows, firsts) returned counted
+      and last with_totals(firsts, counted) returned totals
+      and every row in totals { not is_total(row, totals, chosen) }
+  }
+
+  // **The control is the one that was asked for.**
+  claim if succeeds and chosen is some(name) {
+    every day in result { name_key(day.so_far.variants[0].name) == name_key(name) }
+  }
+
   earliest = rows.filter_map(row => row.date).min() else fail Problem.too_few_variants
   var first_rows = rows.filter(row => row.date == earliest)
   move_to_front(edit first_rows, find_control(first_rows, chosen))
@@ -77,8 +104,24 @@ fn to_days(rows: [Row], planned: Looks, chosen: Text?) -> List<Day> {
 }
 
 fn to_entries(rows: [Row], first_rows: [Row]) -> List<Entry> {
+  // **Every row counts,** on its own date and for the variant that it names.
+  claim if succeeds {
+    result.size == rows.size and every at, entry in result {
+      rows[at].date == entry.date
+        and rows[at].sample == entry.sample
+        and entry.variant < first_rows.size
+        and name_key(rows[at].name) == name_key(first_rows[entry.variant].name)
+    }
+  }
+
   var positions = Map<Text, Size>()
-  for at, row in first_rows { positions[name_key(row.name)] = at }
+  for at, row in first_rows {
+    invariant every key, position in positions {
+      position < first_rows.size and key == name_key(first_rows[position].name)
+    }
+
+    positions[name_key(row.name)] = at
+  }
 
   rows.map(row => {
     variant = positions.get(name_key(row.name))
@@ -89,6 +132,12 @@ fn to_entries(rows: [Row], first_rows: [Row]) -> List<Entry> {
 
 // Gives each variant's first row its totals over the whole file.
 fn with_totals(first_rows: [Row], entries: [Entry]) -> List<Row> {
+  claim if succeeds {
+    result.size == first_rows.size and every at, row in result {
+      row.name == first_rows[at].name and daily.is_sum_for(at, row.sample, entries)
+    }
+  }
+
   totals = daily.add_up(entries, first_rows.size)
   List.filled_by(first_rows.size, at => Row { ..first_rows[at], sample: totals[at] })
 }

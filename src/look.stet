@@ -15,6 +15,26 @@ pub fn factor(number: Looks, planned: Looks) -> Factor {
   if planned == 1 { 1 } else if number == planned { 2 } else { 2 * (planned - 1) }
 }
 
+// **The looks' shares add up to no more than the allowed error.** It's counted in `parts` that
+// every factor divides, so that nothing is rounded.
+pub proof fn shares_add_up(planned: Looks) {
+  spec parts = max(2 * (planned - 1), 1)
+  claim every number in 1..=planned { parts % factor(number, planned) == 0 }
+  claim parts_spent(planned, planned, parts) == parts
+
+  early_looks_spend_one_each(planned - 1, planned)
+}
+
+spec fn parts_spent(looks: Int, planned: Looks, parts: Int) -> Int {
+  if looks < 1 or looks > planned { return 0 }
+  parts_spent(looks - 1, planned, parts) + parts / factor(looks, planned)
+}
+
+proof fn early_looks_spend_one_each(looks: Int, planned: Looks) {
+  require 0 <= looks < planned
+  claim parts_spent(looks, planned, 2 * (planned - 1)) == looks
+}
+
 test factor {
   1, 1     => 1
   1, 2     => 2

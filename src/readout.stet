@@ -87,6 +87,12 @@ fn is_sound(totals: SplitCheck, look: Look?) -> Bool {
 }
 
 fn factor_of(look: Look?) -> Factor {
+  claim result == match look {
+    some(taken) if taken.number < taken.planned => 2 * (taken.planned - 1)
+    some(taken) if taken.planned > 1 => 2
+    else => 1
+  }
+
   if look is some(taken) { factor(taken.number, taken.planned) } else { 1 }
 }
 
