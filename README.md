@@ -48,7 +48,67 @@ the program.
   can't be used, and 3 if output was lost.
 
 A variant is **better** if its whole interval is above the smallest gain, **worse** if it's all below
-zero, and otherwise **undecided**. The tests assume that you chose when to stop before you looked.
+zero, and otherwise **undecided**. Without `--looks`, the tests assume that you chose when to stop
+before you looked.
+
+## Reading it day by day
+`--looks N` lets you read a running experiment after each of N planned dates, from 1 to 366, and stop
+at the first verdict.
+
+    $ cat examples/daily.csv
+    date,variant,visitors,purchases,split
+    2027-03-01,control,5010,150,50
+    2027-03-01,new,4990,190,50
+    2027-03-02,control,4980,152,50
+    2027-03-02,new,5020,178,50
+    $ tmp/main --min-gain 0 --looks 14 examples/daily.csv
+    Traffic split: passed
+
+    Variant  Visitors  Purchases  Planned  Actual  Split test   Adjusted p
+    control      9990        302   50.00%  49.95%  approximate      0.8875
+    new         10010        368   50.00%  50.05%  approximate      0.8875
+    Total       20000        670
+
+    Effects are in percentage points, against the first row.
+    Intervals: 95% confidence, corrected for 1 comparison.
+    Look 2 of 14: corrected by a further factor of 26.
+    Smallest gain worth having: 0.
+
+    Variant   Rate  Effect    Low   High  Test              p  Adjusted p
+    control  3.02%
+    new      3.68%   +0.65  -0.14  +1.45  approximate  0.0102      0.2665
+
+    Variant  Verdict    Why
+    new      undecided  the counts allow both a loss and a worthwhile gain
+
+    Date        Visitors  Split   Variant  Effect    Low   High  Adjusted p  Verdict
+    2027-03-01     10000  passed  new       +0.81  -0.31  +1.96      0.6445  undecided
+    2027-03-02     20000  passed  new       +0.65  -0.14  +1.45      0.2665  undecided
+
+- Each row has one variant's **new** visitors and purchases on its `date`, written YYYY-MM-DD. Rows
+  may come in any order. The earliest date's rows set the variants, their spelling, order and splits,
+  and the control. A missing later row counts as zero.
+- These are refused: a bad date, a variant twice on one date, a variant that the earliest date lacks,
+  a split that changes, and more than N dates. The rule on sums applies to each variant's totals over
+  the whole file.
+- Each date is one look at the totals so far, which choose its tests. Half the allowed error is saved
+  for look N, and the earlier looks share the rest. So p-values and intervals are corrected by a
+  further factor of 2 at look N, 2 × (N − 1) before it, and 1 if N is 1.
+- A look's split fails if its totals fail the checks below, or if any date so far fails them alone,
+  with 0.001 / N in place of 0.001. If only a date fails, the first line names the earliest.
+- The first five sections and the exit code are about the latest look. The sixth shows what each
+  look's own report would, except that every verdict is undecided if the latest split fails.
+
+It has these limits:
+
+- **Fix N beforehand.** Changing it once you've seen results spends the same error twice.
+- **Give only finished days.** Reading a day again as it fills is a look that wasn't planned.
+- **Count each visitor once,** on one date, even if they come back.
+- **Expect wider intervals** than from a single reading, most of all before look N.
+- **Expect more false alarms from the split.** Up to about 0.004 of sound splits fail at any one look,
+  and more than that fail at some look, since the totals are checked at each.
+- Every run works out every look, at about 3 ms for each exact comparison. So 366 dates of 100
+  variants with small counts take about two minutes.
 
 ## The statistics
 Counts are *small* if fewer than 100 visitors did, or were expected to do, any of these: buy or not
@@ -83,13 +143,17 @@ These are proved for every input on which the program finishes, whatever the C l
 | A page is only called better if it sold at a higher rate than the control, and worse if at a lower one. | It rests on checks, on every call, that an effect is within 100 points of zero and that a margin isn't negative. |
 | A page is only called better or worse if its adjusted p is below what the confidence allows, which is 0.05 at 95%. Otherwise its interval is stretched to reach zero, if it stopped short. | It takes the plain p as given. |
 | Small counts get the exact test, for both the split and the purchase rates, and the exact interval. None of those uses the normal curve. | That the exact formulas are right is only tested. |
-| Each adjusted p is its plain p times the real number of tests, or 1 if that's less, so it's never below the plain p. That holds for the split and for the comparisons. | It's about the p before it's rounded for printing. |
-| Each interval is worked out at the confidence that was asked for, corrected for the real number of comparisons. The report names that confidence, that number and the gain that was used. | Turning the corrected confidence into the interval's ends is only tested. |
+| Each adjusted p is its plain p times the real number of tests, and for a comparison times any look's factor, or 1 if that's less, so it's never below the plain p. That holds for the split and for the comparisons. | It's about the p before it's rounded for printing. |
+| Each interval is worked out at the confidence that was asked for, corrected for the real number of comparisons and any look's factor. The report names that confidence, that number and the gain that was used. | Turning the corrected confidence into the interval's ends, and the line that names the look, are only tested. |
 | Correcting never narrows an interval. An exact one can only grow, and an approximate one is joined with the uncorrected interval on every call. | The uncorrected interval is the one that this program's own formulas give. |
-| Every row that the CSV reader gives is counted once, with the name, visitors and purchases in its own cells. The Visitors column has those counts and their exact sum. | Reading the file, cutting it into cells and reading the planned split are only tested. |
-| Every effect is against the row that `--control` names, and the other rows keep their order. | How names are compared, the control without the option, and that the choice doesn't change whether the split passes are only tested. |
+| Without `--looks`, every row that the CSV reader gives is counted once, with the name, visitors and purchases in its own cells. The Visitors column has those counts and their exact sum. | Reading the file, cutting it into cells and reading the planned split are only tested. |
+| Every effect is against the row that `--control` names, and without `--looks` the other rows keep their order. | How names are compared, the order with `--looks`, the control without the option, and that the choice doesn't change whether the split passes are only tested. |
 | A row that's the sum of the others is refused by the rule above, and that check refuses no other row. | How names are compared, and which row the message names, are only tested. |
-| The report is its five sections and nothing else. It's about the input and the options that were given, and no other readout is printed. | Rounding numbers and lining cells up are only tested. |
+| The N looks' shares add up to the allowed error, and each date takes its own look's share. | The sum is of exact fractions, before they're rounded to floats. |
+| A look's adjusted p is never lower, and its interval never narrower, than the same totals get when corrected for the comparisons alone. Totals that fail their split fail the look's. | That a separate run without `--looks` gets those same figures is only tested. |
+| With `--looks`, there's a look for each date, oldest first. Its counts are the sums of the rows up to that date, each counted once for the variant that it names, and no later row has a part in them. | That the earliest date sets the variants and splits, and that earlier looks are printed the same once more dates are added, are only tested. |
+| A look's split fails just when its totals do, or a date so far fails alone at 0.001 / N. If the latest look's fails, the sixth section has no verdict but undecided. Otherwise each row has its own look's verdict. Its Visitors, Split, interval and adjusted p are always that look's. | It takes the plain p-values as given. The dates that are printed are only tested. |
+| The report is its five sections, and a sixth with `--looks`, and nothing else. It's about the input and the options that were given, and no other readout is printed. | Rounding numbers and lining cells up are only tested. |
 
 The values of the p-values and intervals are only tested: against plain enumeration, published
 intervals, and independent formulas in test/reference.py for 2 to 12 variants, with special cases up
