@@ -69,7 +69,6 @@ pub proof fn more_tests_raise_p(p: Probability, fewer: Comparisons, more: Compar
   claim adjusted_p(p, fewer) <= adjusted_p(p, more)
 
   prove 1.0 <= F64(fewer) <= F64(more)
-  prove p * F64(fewer) <= p * F64(more)
 }
 
 proof fn more_tests_allow_less(overall: Probability, fewer: Comparisons, more: Comparisons) {

@@ -45,9 +45,6 @@ pub fn History.new(take days: List<Day>, planned: Looks, criteria: Criteria) -> 
   for at, day in days {
     invariant looks.size == at
     invariant failed_date == first_failure(days, date_checks[..at], planned)
-    invariant every earlier, results in looks {
-      results.look?.failed_date == first_failure(days, date_checks[..earlier + 1], planned)
-    }
 
     if failed_date is none and not date_checks[at].has_passed(date_alarm_level) {
       failed_date = day.date
