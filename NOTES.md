@@ -1,7 +1,9 @@
 # Notes
 
 ## Open questions about the spec
-None.
+- Should `--first` show an earlier verdict when the latest look's split fails? Its ticket takes the
+  earliest look whose own report gave one, and doesn't mention the split. Rule 14 forbids that here,
+  and is kept, so every row says `none`.
 
 ## Rules that must always hold
 1. No page is called better or worse when either check of the split fails. A share that fails always
@@ -24,7 +26,10 @@ None.
 12. Later dates never change an earlier look's numbers or its Split.
 13. Every row is counted exactly once.
 14. A report whose split fails, by its totals or by one date, calls no page better or worse anywhere,
-    even at an earlier look.
+    even at an earlier look or as a first verdict.
+15. A first verdict is never one that its look's own report wouldn't give. Rules 5, 6 and 9 hold of
+    it at that look, whatever later purchases show.
+16. `--first` changes neither the first six sections nor the exit code.
 
 ## Other rules
 - The smallest gain is in percentage points of the purchase rate: 0.5 means from 3.0% to 3.5%.
@@ -61,3 +66,6 @@ None.
 - A date that fails alone fails every later look. Totals that fail only fail their own look.
 - With `--looks`, the limit on visitors is for the whole file. A variant whose totals are the sum of
   the others' is refused by its line on the earliest date, before any bad or changed split.
+- First verdicts that failed totals withheld come back once a later look's split passes. A look whose
+  own split failed never gives one.
+- `--first` without `--looks` is refused before any input is read.
