@@ -60,3 +60,18 @@ test "no look is stronger than the same totals read once" (seed: u32) {
     }
   }
 }
+
+test "each page's first verdict is found, whatever later looks say" {
+  // After the control come pages that fade, reverse, win only at the end, and never differ.
+  sales: List<List<Count>> = [
+    [500, 500, 300, 500, 500],
+    [500, 800, 700, 500, 500],
+    [500, 200, 900, 900, 500],
+  ]
+
+  days = days_of(sales.map(day => day.map(purchases => sample(purchases, 10_000))))
+  history = History.new(days, 3, criteria)
+  expect history.latest().rows.map(row => row.finding.verdict)
+    == [:undecided, :better, :better, :undecided]
+  expect List.filled_by(4, row => history.find_first_verdict(row)) == [1, 0, 2, none]
+}
