@@ -24,6 +24,19 @@ const history_columns: List<Align> = [
   :left,
 ]
 
+const first_verdict_columns: List<Align> = [:left, :left, :left, :right, :right]
+
+pub fn render_with_first_verdicts(history: History) -> Text {
+  // **The first six sections don't change.**
+  claim result
+    == render_history(history)
+      + "\n"
+      + unicode.format_table(first_verdict_rows(history), first_verdict_columns)
+
+  seventh = unicode.format_table(first_verdict_rows(history), first_verdict_columns)
+  render_history(history) + "\n" + seventh
+}
+
 pub fn render_history(history: History) -> Text {
   // It's the latest look's own report, and a sixth section.
   claim history.looks.last() is some(latest)
@@ -285,6 +298,28 @@ fn look_rows(results: Readout, is_withheld: Bool) -> List<List<Text>> {
       p_text(evidence.adjusted_p),
       if is_withheld { "undecided" } else { row.finding.verdict.name },
     ])
+  }
+
+  rows
+}
+
+fn first_verdict_rows(history: History) -> List<List<Text>> {
+  latest = history.latest()
+  is_withheld = not latest.has_split_passed()
+  var rows: List<List<Text>> = [["Variant", "First verdict", "Date", "Look", "Visitors"]]
+  for position, row in latest.rows {
+    if not is_withheld and history.find_first_verdict(position) is some(at) {
+      first = history.looks[at]
+      rows.push([
+        row.name,
+        first.rows[position].finding.verdict.name,
+        "{history.days[at].date}",
+        "{at + 1}",
+        "{first.experiment.total.visitors}",
+      ])
+    } else {
+      rows.push([row.name, "none"])
+    }
   }
 
   rows

@@ -233,3 +233,52 @@ test "a look's rows match its own report, and later dates can only withhold them
     }
   }
 }
+
+fn first_verdicts(counts: [List<Sample>]) -> List<Text> {
+  first_verdict_rows(history_of(counts, 10))[1..].map(cells => cells.join(" "))
+}
+
+test "a date that fails alone withholds an earlier first verdict for good" {
+  (purchases, verdict) = each((800, "better"), (200, "worse"))
+  counts: List<List<Sample>> = [
+    [sample(500, 10_000), sample(purchases, 10_000)],
+    [sample(0, 100), sample(0, 0)],
+    [sample(500, 10_000), sample(purchases, 10_000)],
+  ]
+
+  expect first_verdicts(counts[..1]) == ["page {verdict} 2027-03-01 1 20000"]
+  expect first_verdicts(counts[..2]) == ["page none"]
+  expect first_verdicts(counts) == ["page none"]
+}
+
+test "totals that fail withhold it until they recover" {
+  counts: List<List<Sample>> = [
+    [sample(150, 5130), sample(300, 4870)],
+    [sample(150, 5130), sample(150, 4870)],
+    [sample(300, 4900), sample(150, 5100)],
+  ]
+
+  expect first_verdicts(counts[..2]) == ["page none"]
+  expect first_verdicts(counts) == ["page better 2027-03-01 1 10000"]
+}
+
+test "a look whose own split failed gives no first verdict, and an empty date is a look" {
+  counts: List<List<Sample>> = [
+    [sample(205, 5180), sample(120, 4820)],
+    [sample(0, 0), sample(0, 0)],
+    [sample(400, 9990), sample(305, 10_010)],
+  ]
+
+  expect first_verdicts(counts) == ["page worse 2027-03-03 3 30000"]
+}
+
+test "the seventh section follows the other six, and a row of none ends there" {
+  history = history_of([[sample(300, 3000), sample(300, 3000), sample(500, 3000)]], 1)
+  expect render_with_first_verdicts(history) == render_history(history) + """
+
+    Variant  First verdict  Date        Look  Visitors
+    page     none
+    page     better         2027-03-01     1      9000
+
+    """
+}
