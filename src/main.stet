@@ -1,4 +1,4 @@
-// readout --min-gain POINTS [--confidence PERCENT] [--control NAME] [--looks N] [FILE]
+// readout --min-gain POINTS [--confidence PERCENT] [--control NAME] [--looks N [--first]] [FILE]
 //
 // Reads an experiment's counts from a CSV file or standard input, and prints its readout.
 import cli
@@ -17,7 +17,8 @@ data Options {
   confidence: Confidence = 95.0,  // how sure all the intervals are together
   control: Text?,  // the variant to compare with, in place of the one named control or the first
   looks: Looks?,  // how many dates are planned, for a FILE of daily counts with a date column
-}
+  first: Bool,  // with --looks, also say when each variant was first called better or worse
+} where not first or looks is not none, "--first needs --looks"
 
 Options is cli.Cli {
   file as "FILE",
@@ -63,7 +64,11 @@ fn read_out(text: Str, options: Options) -> Outcome {
       and history.days == days
       and history.planned == planned
       and (every results in history.looks { results.criteria == asked })
-      and result.report == report.render_history(history)
+      and (if options.first {
+        result.report == report.render_with_first_verdicts(history)
+      } else {
+        result.report == report.render_history(history)
+      })
       and history.looks.last() is some(latest)
       and result.has_split_passed == not is_failed_split(latest.split, latest.look)
   }
@@ -72,7 +77,11 @@ fn read_out(text: Str, options: Options) -> Outcome {
   if options.looks is some(planned) {
     history = History.new(input.parse_daily(text, planned, options.control), planned, criteria)
     return Outcome {
-      report: report.render_history(history),
+      report: if options.first {
+        report.render_with_first_verdicts(history)
+      } else {
+        report.render_history(history)
+      },
       has_split_passed: history.latest().has_split_passed(),
     }
   }
