@@ -14,6 +14,10 @@ grep -qx 'Look 366 of 366: corrected by a further factor of 2.' out
 test "$(grep -cE '^2028-[0-9-]+ +[0-9]+ +passed ' out)" = $((366 * 9))
 test "$(grep -cE '^2028-12-31 .* better$' out)" = 9
 
+"$PROGRAM" --min-gain 0 --looks 366 --first year.csv > first
+head -n "$(wc -l < out)" first | cmp - out
+test "$(grep -cE '^v[1-9] +better +2028-01-[0-9]+ +[0-9]+ +[0-9]+$' first)" = 9
+
 # One row that's missing on the last date has to silence the whole year.
 code=0
 grep -v '^2028-12-31,v9,' year.csv | "$PROGRAM" --min-gain 0 --looks 366 > out || code=$?

@@ -200,10 +200,22 @@ def lowest_split_p(rows):
     return min(lowest, whole_split_p(rows, total, whole))
 
 
+def check_first(text, gain, confidence, planned, firsts):
+    """`firsts` is what a team would have noted, had it read every day's report so far."""
+    code, sections = run_program(text, gain, confidence, "--looks", str(planned))
+    given = firsts if code == 0 else {}
+    seventh = ["Variant First verdict Date Look Visitors".split()]
+    seventh += [[name, *given.get(name, ["none"])] for name, *_ in sections[4][1:]]
+    run = run_program(text, gain, confidence, "--looks", str(planned), "--first")
+    assert run == (code, [*sections, seventh]), text
+    first_outcomes.update(row[1] if given == firsts else "withheld" for row in seventh[1:])
+
+
 def check_daily(days, planned, gain, confidence):
     """Reads the experiment after each day, as a team would. Returns how the splits came out."""
     totals = [(0, 0, weight) for _, _, weight in days[0]]
     lines, history, failed_date, outcomes = [], [], None, set()
+    firsts = {}
     for number, day in enumerate(days, 1):
         date = f"2027-{number:02}-{20 - number}"
         for i, (n, x, weight) in enumerate(day):
@@ -226,9 +238,12 @@ def check_daily(days, planned, gain, confidence):
         look = [date, traffic[-1][1], "passed" if code == 0 else "FAILED"]
         for line, verdict in zip(effects[2:], verdicts[1:], strict=True):
             history.append([*look, line[0], *line[2:5], line[7], verdict[1]])
+            if verdict[1] != "undecided":
+                firsts.setdefault(verdict[0], [verdict[1], date, str(number), traffic[-1][1]])
         withheld = [[*row[:-1], "undecided"] for row in history]
         assert table[1:] == (history if code == 0 else withheld), text
         outcomes.add(" ".join(summary[0][2:4]))
+        check_first(text, gain, confidence, planned, firsts)
     return outcomes
 
 
@@ -255,11 +270,12 @@ def check_random_daily(experiments):
         outcomes |= check_daily(days, planned, rng.choice([0, 0.2, 2]), rng.choice([80, 95, 99]))
 
     assert outcomes == {"passed", "FAILED, with", "FAILED, on"}, outcomes
+    assert first_outcomes == {"better", "worse", "none", "withheld"}, first_outcomes
     assert len(wordings) == 6, f"each reason should be given, but there were only {wordings}"
 
 
 rng = random.Random(1)
-wordings = set()
+wordings, first_outcomes = set(), set()
 check_random(120, 2, 4)
 check_random(120, 5, 12)
 check_random_daily(60)
