@@ -304,6 +304,23 @@ fn look_rows(results: Readout, is_withheld: Bool) -> List<List<Text>> {
 }
 
 fn first_verdict_rows(history: History) -> List<List<Text>> {
+  spec newest = history.looks[history.looks.size - 1]
+  spec is_failed = is_failed_split(newest.split, newest.look)
+  claim result.size == newest.rows.size + 1
+  claim result[0] == ["Variant", "First verdict", "Date", "Look", "Visitors"]
+
+  // **If the latest split fails, no page has a first verdict.**
+  claim if is_failed {
+    every position, row in newest.rows { result[position + 1] == [row.name, "none"] }
+  }
+
+  // **Otherwise it's the earliest that a look's own report gave,** and none is held back.
+  claim if not is_failed {
+    every position, row in newest.rows {
+      is_true_first_verdict(result[position + 1], row.name, position, history)
+    }
+  }
+
   latest = history.latest()
   is_withheld = not latest.has_split_passed()
   var rows: List<List<Text>> = [["Variant", "First verdict", "Date", "Look", "Visitors"]]
@@ -323,6 +340,30 @@ fn first_verdict_rows(history: History) -> List<List<Text>> {
   }
 
   rows
+}
+
+// What a reader takes a row of the seventh section to mean.
+spec fn is_true_first_verdict(cells: [Text], name: Str, position: Int, history: History) -> Bool {
+  match cells {
+    [shown, verdict] =>
+      shown == name and verdict == "none" and has_no_verdict(history.looks, position)
+    [shown, verdict, date, number, visitors] => shown == name and any at, own in history.looks {
+      own.rows.get(position) is some(row)
+        and row.finding.verdict != :undecided
+        and verdict == row.finding.verdict.name
+        and date == "{history.days[at].date}"
+        and number == "{at + 1}"
+        and visitors == "{own.experiment.total.visitors}"
+        and has_no_verdict(history.looks[..at], position)
+    }
+    else => false
+  }
+}
+
+spec fn has_no_verdict(looks: [Readout], position: Int) -> Bool {
+  every own in looks {
+    own.rows.get(position) is some(row) and row.finding.verdict == :undecided
+  }
 }
 
 // What a reader takes each verdict and reason to mean. It goes by the printed words, and not by the
