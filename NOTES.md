@@ -68,4 +68,6 @@
   the others' is refused by its line on the earliest date, before any bad or changed split.
 - First verdicts that failed totals withheld come back once a later look's split passes. A look whose
   own split failed never gives one.
+- A look can give a first verdict even if a file that ended on its date would be refused by the rule
+  on sums, since that rule only goes by the whole file. The sixth section shows the same verdict.
 - `--first` without `--looks` is refused before any input is read.

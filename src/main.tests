@@ -916,3 +916,33 @@ test "with --first, a failed split still exits with 1 and names no winner" with 
       == CommandResult { exit_code: 1, stdout: "{six_sections}\n{seventh}" }
   })
 }
+
+test "a look gives a first verdict even if a page was then the sum of the others" with scenarios {
+  first_day = """
+    date,variant,visitors,purchases,split
+    2027-03-01,control,5000,100,1
+    2027-03-01,bold,5000,250,1
+    2027-03-01,wide,10000,350,2
+
+    """
+  second_day = """
+    2027-03-02,control,5000,100,1
+    2027-03-02,bold,5000,100,1
+    2027-03-02,wide,10010,200,2
+
+    """
+  seventh = """
+    Variant  First verdict  Date        Look  Visitors
+    bold     better         2027-03-01     1     20000
+    wide     better         2027-03-01     1     20000
+
+    """
+  command = "--min-gain 0 --looks 5"
+  with_tool(() => {
+    expect run_command("{command} --first", input: first_day)
+      == refused("line 4: wide is the sum of the others, so leave that row out")
+    six_sections = run_command(command, input: first_day + second_day).stdout
+    expect run_command("{command} --first", input: first_day + second_day)
+      == CommandResult { stdout: "{six_sections}\n{seventh}" }
+  })
+}
