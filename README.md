@@ -110,6 +110,26 @@ It has these limits:
 - Every run works out every look, at about 3 ms for each exact comparison. So 366 dates of 100
   variants with small counts take about two minutes.
 
+## When each page got its first verdict
+Saturday's verdict can be gone by Monday. `--first` adds a seventh section, which says when each
+variant but the control was first called better or worse. It's refused without `--looks`.
+
+    $ tmp/main --min-gain 0 --looks 14 --first examples/faded.csv | tail -n 7
+    Date        Visitors  Split   Variant  Effect    Low   High  Adjusted p  Verdict
+    2027-03-05     10000  passed  new       +0.81  -0.31  +1.96      0.6445  undecided
+    2027-03-06     20000  passed  new       +0.92  +0.12  +1.74      0.0097  better
+    2027-03-07     30000  passed  new       +0.43  -0.22  +1.08      1.0000  undecided
+
+    Variant  First verdict  Date        Look  Visitors
+    new      better         2027-03-06     2     20000
+
+- A first verdict comes from the earliest look whose own report gave one, which may be the latest.
+  Later purchases that weaken or reverse it don't replace it.
+- Date and Look are that look's, counting from 1. Visitors is everyone up to it, on all pages.
+- A variant with no first verdict to give shows `none`. **If the latest look's split fails, every
+  row says `none`,** since such a report calls no page better or worse anywhere.
+- The first six sections and the exit code are the same as without `--first`.
+
 ## The statistics
 Counts are *small* if fewer than 100 visitors did, or were expected to do, any of these: buy or not
 buy on either page of a comparison, or, for the split, get or not get a variant.
@@ -153,7 +173,9 @@ These are proved for every input on which the program finishes, whatever the C l
 | A look's adjusted p is never lower, and its interval never narrower, than the same totals get when corrected for the comparisons alone. Totals that fail their split fail the look's. | That a separate run without `--looks` gets those same figures is only tested. |
 | With `--looks`, there's a look for each date, oldest first. Its counts are the sums of the rows up to that date, each counted once for the variant that it names, and no later row has a part in them. | That the earliest date sets the variants and splits, and that earlier looks are printed the same once more dates are added, are only tested. |
 | A look's split fails just when its totals do, or a date so far fails alone at 0.001 / N. If the latest look's fails, the sixth section has no verdict but undecided. Otherwise each row has its own look's verdict. Its Visitors, Split, interval and adjusted p are always that look's. | It takes the plain p-values as given. The dates that are printed are only tested. |
-| The report is its five sections, and a sixth with `--looks`, and nothing else. It's about the input and the options that were given, and no other readout is printed. | Rounding numbers and lining cells up are only tested. |
+| If the latest look's split fails, every first verdict is `none`. Otherwise each variant has the verdict, date, number and visitors of the earliest look that called it better or worse, and `none` only if no look did. | That a separate run on that look's date gives the same verdict is only tested. |
+| `--first` leaves the first six sections as they are. | That it leaves the exit code alone is only tested, except that a failed split never exits with 0. |
+| The report is its five sections, a sixth with `--looks` and a seventh with `--first`, and nothing else. It's about the input and the options that were given, and no other readout is printed. | Rounding numbers and lining cells up are only tested. |
 
 The values of the p-values and intervals are only tested: against plain enumeration, published
 intervals, and independent formulas in test/reference.py for 2 to 12 variants, with special cases up
