@@ -153,37 +153,54 @@ if any variant's share has an adjusted p below 0.001. This has two limits:
   several shares that are each a little off can still pass.
 
 ## What's proved, and what's tested
-These are proved for every input on which the program finishes, whatever the C library answers.
+The rules below are proved for every input on which the program finishes, whatever the C library
+answers. They share three gaps, which are only tested:
+
+- **Reading:** the options, the file, its cells and the planned split, and telling whether two names
+  are the same.
+- **The statistics:** the values of the uncorrected p-values and of the intervals' ends. So it isn't
+  proved that false verdicts are as rare as the confidence says.
+- **Printing:** turning effects and p-values into text, with enough decimals, and lining cells up.
+  The rules are about the numbers before they're rounded.
 
 | Proved | Where the proof stops |
 |-|-|
-| If a share or the whole split fails, the report says so, every verdict in it is undecided, and the exit code isn't 0. The split that's checked is this experiment's own visitors and plan. | It takes each share's plain p, and the whole split's p, as given. |
-| The whole split is tested just when there are three or more variants and no share's counts are small. Its p isn't corrected. | Working out that p, and the line that shows it, are only tested. |
-| If the split passes, a verdict is better or worse just when its interval says so, and the reason beside it is true of that interval. The same interval is the one that's shown. | It's about the interval before it's rounded. That enough decimals are printed to show it is only tested. |
-| A page is only called better if it sold at a higher rate than the control, and worse if at a lower one. | It rests on checks, on every call, that an effect is within 100 points of zero and that a margin isn't negative. |
-| A page is only called better or worse if its adjusted p is below what the confidence allows, which is 0.05 at 95%. Otherwise its interval is stretched to reach zero, if it stopped short. | It takes the plain p as given. |
-| Small counts get the exact test, for both the split and the purchase rates, and the exact interval. None of those uses the normal curve. | That the exact formulas are right is only tested. |
-| Each adjusted p is its plain p times the real number of tests, and for a comparison times any look's factor, or 1 if that's less, so it's never below the plain p. That holds for the split and for the comparisons. | It's about the p before it's rounded for printing. |
-| Each interval is worked out at the confidence that was asked for, corrected for the real number of comparisons and any look's factor. The report names that confidence, that number and the gain that was used. | Turning the corrected confidence into the interval's ends, and the line that names the look, are only tested. |
-| Correcting never narrows an interval. An exact one can only grow, and an approximate one is joined with the uncorrected interval on every call. | The uncorrected interval is the one that this program's own formulas give. |
-| Without `--looks`, every row that the CSV reader gives is counted once, with the name, visitors and purchases in its own cells. The Visitors column has those counts and their exact sum. | Reading the file, cutting it into cells and reading the planned split are only tested. |
-| Every effect is against the row that `--control` names, and without `--looks` the other rows keep their order. | How names are compared, the order with `--looks`, the control without the option, and that the choice doesn't change whether the split passes are only tested. |
-| A row that's the sum of the others is refused by the rule above, and that check refuses no other row. | How names are compared, and which row the message names, are only tested. |
-| The N looks' shares add up to the allowed error, and each date takes its own look's share. | The sum is of exact fractions, before they're rounded to floats. |
-| A look's adjusted p is never lower, and its interval never narrower, than the same totals get when corrected for the comparisons alone. Totals that fail their split fail the look's. | That a separate run without `--looks` gets those same figures is only tested. |
-| With `--looks`, there's a look for each date, oldest first. Its counts are the sums of the rows up to that date, each counted once for the variant that it names, and no later row has a part in them. | That the earliest date sets the variants and splits, and that earlier looks are printed the same once more dates are added, are only tested. |
-| A look's split fails just when its totals do, or a date so far fails alone at 0.001 / N. If the latest look's fails, the sixth section has no verdict but undecided. Otherwise each row has its own look's verdict. Its Visitors, Split, interval and adjusted p are always that look's. | It takes the plain p-values as given. The dates that are printed are only tested. |
-| If the latest look's split fails, every first verdict is `none`. Otherwise each variant has the verdict, date, number and visitors of the earliest look that called it better or worse, and `none` only if no look did. | That a separate run on that look's date gives the same verdict is only tested. |
-| `--first` leaves the first six sections as they are. | That it leaves the exit code alone is only tested, except that a failed split never exits with 0. |
-| The report is its five sections, a sixth with `--looks` and a seventh with `--first`, and nothing else. It's about the input and the options that were given, and no other readout is printed. | Rounding numbers and lining cells up are only tested. |
+| If a variant's share of the traffic or the whole split fails its check, the report says so, calls no page better or worse, and doesn't exit with 0. The check is of this experiment's own visitors and plan. | |
+| The whole split is tested just when there are three or more variants and no share's counts are small. Its p isn't corrected. | The line that shows that p is only tested. |
+| If the split passes, a page is better or worse just when the interval shown for it says so. The reason beside the verdict is true of that interval. | |
+| A page is only called better if it sold at a higher rate than the control, and worse if at a lower one. | It rests on checks, on every call, that an effect is within 100 points of zero and lies inside its interval. |
+| A page is only called better or worse if its adjusted p is below what the confidence allows, which is 0.05 at 95%. Otherwise its interval includes zero. | An exact interval can include zero even when the p is low enough, as explained below. |
+| Small counts get the exact test, for both the split and the purchase rates, and the exact interval. None of those uses the normal curve. | |
+| Each adjusted p is the uncorrected p times the real number of tests, up to 1, so it's never lower. With `--looks`, a comparison's p is also multiplied by the look's factor. | |
+| Each interval is worked out at the confidence that was asked for, corrected for the real number of comparisons and any look's factor. The report names that confidence, that number and the gain that was used. | The line that names the look is only tested. |
+| Correcting never narrows an interval. | For an approximate interval, that's because it's widened on every call to cover the uncorrected one. |
+| Without `--looks`, every row is counted once, with its own name, visitors and purchases. The Visitors column has those counts and their exact sum. | |
+| Every page is compared with the row that `--control` names, and without `--looks` the other rows keep their order. | Only tested: the order with `--looks`, which row is the control without the option, and that the choice doesn't change whether the split passes. |
+| A row that's the sum of all the others is refused, as [Running it](#running-it) says, and that check refuses no other row. | It doesn't catch a subtotal, or a total that's there twice. Which row the message names is only tested. |
+| The report is its five sections, a sixth with `--looks` and a seventh with `--first`, and nothing else. It's about the input and the options that were read, and it's printed at most once. | |
 
-The values of the p-values and intervals are only tested: against plain enumeration, published
-intervals, and independent formulas in test/reference.py for 2 to 12 variants, with special cases up
-to 2^63 - 1 visitors. The exact interval is integrated numerically, and is within a thousandth of its
-width in those tests. That error can leave a page undecided although its adjusted p is low enough:
-by about 0.2% of the p at 95% with four comparisons, and by far more at 99.9999%.
+With `--looks` and `--first`:
+
+| Proved | Where the proof stops |
+|-|-|
+| There's a look for each date, oldest first. It counts every row up to that date once, for the variant that the row names, and no later row. | Only tested: that the earliest date sets the variants and splits, and that earlier looks are printed the same once more dates are added. |
+| The error allowed to each of the N looks adds up to what the confidence allows, and each date gets its own look's part. | The sum is of exact fractions, before they're rounded. |
+| A look's adjusted p is never lower, and its interval never narrower, than if it were corrected for the comparisons alone. | That a run without `--looks` gives those figures for the same totals is only tested. |
+| A look's split fails just when its totals fail, or a date so far fails alone at 0.001 / N. | The date that the report's first line names is only tested. |
+| Each row of the sixth section has its own look's Visitors, Split, interval, adjusted p and verdict. But if the latest look's split fails, every verdict there is undecided. | Its Date column is only tested. |
+| Each first verdict has the verdict, date, number and visitors of the earliest look that called that page better or worse. It's `none` just when no look did, or the latest look's split fails. | That a separate run on that date gave the same verdict is only tested. Rarely, that run was refused instead, since one page's totals then happened to be the sum of the others'. |
+| `--first` leaves the first six sections as they are. | That it leaves the exit code alone is only tested, except that a failed split never exits with 0. |
 
 Also only tested are the Purchases, Planned, Actual, Rate and Effect columns, that valid input gets
 a readout, the error messages, and which exit code each failure gets.
+
+The p-values and intervals are tested against plain enumeration, published intervals, and independent
+formulas in test/reference.py for 2 to 12 variants, with special cases up to 2^63 - 1 visitors.
+
+The exact interval is worked out numerically, and is within a thousandth of its width in those tests.
+That error can leave a page undecided although its adjusted p is low enough. At 95% with four
+comparisons and no `--looks`, that was seen for a p about 0.2% under the limit. It matters far more
+at 99.9999%, or with many looks and a very uneven split: with `--looks 366` and a split of 800 to 1,
+a page with an adjusted p of 0.023 was undecided at 95%.
 
 The C code runs in a sandbox, and the range of each of its answers is checked at run time.
