@@ -48,3 +48,50 @@ have `--looks 14 --first`.
 6. **Running totals given as daily rows are added up again,** with no warning. Three dates of 5000,
    10000 and 15000 visitors a page count 60000, not 30000. With 150, 300 and 450 purchases against
    185, 370 and 535, and `--looks 14`, the page is called better on the second date.
+
+## 2027-01-07, second review (1dd8ef7)
+**No bug found.** This one looked where the review above didn't, whose six questions are still open.
+
+### What I tried
+- Both ends of 4,000 intervals, 2,987 of them exact, against independent formulas: 1 to 10^8
+  visitors, splits up to 1,000 to 1, 50% to 99.9999%, and up to 366 looks. Beyond the printed
+  rounding, the worst error was under 0.0001 of the width. Every verdict, Rate and Effect matched.
+- How often equal pages get a verdict. Of 2,000 experiments read on each of 14 dates, 3.1% did at
+  95%, which is within the 5% allowed. But see 1 and 4 below.
+- Rows too short or too long, stray quotes, lone CRs, blank and repeated headings, 19 pairs of
+  similar or unprintable names, 13 ways to write a split, UTF-16 and semicolons. Only 2 below
+  lost a row.
+- The input and the program reached through links, a folder, a slow pipe, closed standard streams,
+  no environment, and a missing main.foreign.
+- 100,000 variants took 1.3 s, and 5,000 with small counts 8 s. A million daily rows, a 50 MB cell
+  and 16,000 columns each took under a second. No run used over 220 MB.
+
+### For the owner to decide
+These follow from README.md, NOTES.md or the rules of CSV, so they aren't counted as bugs, but each
+could hurt a user. Rows are `variant,visitors,purchases,split`, and all runs have `--min-gain 0`.
+
+1. **Future dates filled with zeros spend the last look's error every day.** With `--looks 14`,
+   examples/daily.csv is undecided, with an adjusted p of 0.2665. Add `control,0,0,50` and
+   `new,0,0,50` for each of 2027-03-03 to 2027-03-14, as a prepared sheet would have. With no new
+   visitor, it's look 14 of 14, new is better at 0.0205, and `--first` dates that 2027-03-14. Read
+   daily in that way, 11.6% of the 2,000 experiments above got a false verdict, not 3.1%. README.md
+   says to give only finished days, but nothing warns. Should empty dates at the end be refused?
+2. **Ditto marks in an ignored column swallow a row.** Add a `notes` column, with the rows
+   `control,20000,600,1,spring`, `a,20000,700,1,"` and `b,15000,400,1,"`. CSV reads the two marks as
+   one quoted cell, so b vanishes: the Total is 40000, the split passes, a is better, and it exits
+   with 0. With `x` for each mark, the Total is 55000 and the split fails. It takes a file typed by
+   hand. Should a cell with a line break draw a warning?
+3. **A control that's nearly named `control` isn't used.** `Big button,20000,750,1` above
+   `Control (A),20000,600,1` makes Big button the baseline, so the only verdict is that Control (A)
+   is worse. Likewise, daily rows "may come in any order", but swapping the earliest date's
+   `old,20000,600,1` and `new,20000,750,1` turns "new better" into "old worse". `--control` avoids
+   both.
+4. **With an uneven split, the z test says better more often than a high confidence allows.** With
+   `--confidence 99.9`, `control,495000,10856,99` and `b,5000,144,1` is better, though Fisher's p is
+   0.0018. For equal pages of that size, better comes 1.8 times as often as is allowed, and 4.2 times
+   at 99.9999%, or 1.4 and 2.4 times counting worse too. At 95% and splits from 1 to 1 up to 99 to 1,
+   it was at most 1.2 times. Should the count of 100 rise with the confidence and the corrections?
+5. **A winner's adjusted p can be printed as the limit itself.** `control,20000,600,1` and
+   `b,20009,669,1` is better beside an adjusted p of 0.0500, which has to be below 0.05. The verdict
+   is right before rounding. The split's p is printed as <0.0010 in such a case. Should this one be
+   <0.0500?
