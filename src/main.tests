@@ -946,3 +946,88 @@ test "a look gives a first verdict even if a page was then the sum of the others
       == CommandResult { stdout: "{six_sections}\n{seventh}" }
   })
 }
+
+test "running totals draw a warning, and are read as they are" with scenarios {
+  rows = """
+    date,variant,visitors,purchases,split
+    2027-03-01,control,5000,150,1
+    2027-03-01,new,5000,185,1
+    2027-03-02,control,10000,300,1
+    2027-03-02,new,10000,370,1
+    2027-03-03,control,15000,450,1
+    2027-03-03,new,15000,535,1
+
+    """
+  stdout = """
+    Traffic split: passed
+    Warning: these look like running totals. Give only each date's new visitors.
+
+    Variant  Visitors  Purchases  Planned  Actual  Split test   Adjusted p
+    control     30000        900   50.00%  50.00%  approximate      1.0000
+    new         30000       1090   50.00%  50.00%  approximate      1.0000
+    Total       60000       1990
+
+    Effects are in percentage points, against the first row.
+    Intervals: 95% confidence, corrected for 1 comparison.
+    Look 3 of 14: corrected by a further factor of 26.
+    Smallest gain worth having: 0.
+
+    Variant   Rate  Effect    Low   High  Test               p  Adjusted p
+    control  3.00%
+    new      3.63%   +0.63  +0.18  +1.09  approximate  <0.0001      0.0004
+
+    Variant  Verdict  Why
+    new      better   it sells more, by enough to be worth having
+
+    Date        Visitors  Split   Variant  Effect    Low   High  Adjusted p  Verdict
+    2027-03-01     10000  passed  new       +0.70  -0.42  +1.84      1.0000  undecided
+    2027-03-02     30000  passed  new       +0.70  +0.06  +1.35      0.0196  better
+    2027-03-03     60000  passed  new       +0.63  +0.18  +1.09      0.0004  better
+
+    """
+  with_tool(() => {
+    expect run_command("--min-gain 0 --looks 14", input: rows) == CommandResult { stdout }
+  })
+}
+
+test "traffic that grows draws none if any count falls" with scenarios {
+  rows = """
+    date,variant,visitors,purchases,split
+    2027-03-01,control,2000,61,1
+    2027-03-01,new,2010,66,1
+    2027-03-02,control,5020,152,1
+    2027-03-02,new,4990,178,1
+    2027-03-03,control,5230,149,1
+    2027-03-03,new,5190,181,1
+
+    """
+  stdout = """
+    Traffic split: passed
+
+    Variant  Visitors  Purchases  Planned  Actual  Split test   Adjusted p
+    control     12250        362   50.00%  50.12%  approximate      0.7011
+    new         12190        425   50.00%  49.88%  approximate      0.7011
+    Total       24440        787
+
+    Effects are in percentage points, against the first row.
+    Intervals: 95% confidence, corrected for 1 comparison.
+    Look 3 of 14: corrected by a further factor of 26.
+    Smallest gain worth having: 0.
+
+    Variant   Rate  Effect    Low   High  Test              p  Adjusted p
+    control  2.96%
+    new      3.49%   +0.53  -0.17  +1.24  approximate  0.0186      0.4845
+
+    Variant  Verdict    Why
+    new      undecided  the counts allow both a loss and a worthwhile gain
+
+    Date        Visitors  Split   Variant  Effect    Low   High  Adjusted p  Verdict
+    2027-03-01      4010  passed  new       +0.23  -1.55  +2.03      1.0000  undecided
+    2027-03-02     14020  passed  new       +0.45  -0.48  +1.39      1.0000  undecided
+    2027-03-03     24440  passed  new       +0.53  -0.17  +1.24      0.4845  undecided
+
+    """
+  with_tool(() => {
+    expect run_command("--min-gain 0 --looks 14", input: rows) == CommandResult { stdout }
+  })
+}
