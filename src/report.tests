@@ -282,3 +282,26 @@ test "the seventh section follows the other six, and a row of none ends there" {
 
     """
 }
+
+const totals_warning =
+  "Warning: these look like running totals. Give only each date's new visitors."
+
+// A date's counts are those of every date so far, as a dashboard shows them.
+fn running_totals(counts: [List<Sample>]) -> List<List<Sample>> {
+  days_of(counts).map(day => day.so_far.variants.map(page => page.sample))
+}
+
+test "steady traffic draws the warning just when it's given as running totals" (seed: u32) {
+  // The visitors are uneven enough that some splits fail, and the warning follows those lines too.
+  var rng = random.new(seed)
+  (dates, variants) = (3 + rng.below(4), 2 + rng.below(3))
+  counts = List.filled_by(dates, _ => {
+    List.filled_by(variants, _ => sample(200 + rng.below(300), 10_000 + rng.below(700)))
+  })
+
+  expect not render_history(history_of(counts, 14)).contains("Warning")
+
+  mistaken = history_of(running_totals(counts), 14)
+  (opening, some(tables)) = render(mistaken.latest()).cut_text("\n\n") else panic("no tables")
+  expect render_history(mistaken).starts_with("{opening}\n{totals_warning}\n\n{tables}")
+}
