@@ -30,6 +30,7 @@
 15. A first verdict is never one that its look's own report wouldn't give. Rules 5, 6 and 9 hold of
     it at that look, whatever later purchases show.
 16. `--first` changes neither the first six sections nor the exit code.
+17. The warning about running totals changes no number, verdict or exit code.
 
 ## Other rules
 - The smallest gain is in percentage points of the purchase rate: 0.5 means from 3.0% to 3.5%.

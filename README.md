@@ -91,6 +91,10 @@ at the first verdict.
 - These are refused: a bad date, a variant twice on one date, a variant that the earliest date lacks,
   a split that changes, and more than N dates. The rule on sums applies to each variant's totals over
   the whole file.
+- Running totals would be added up again, so the opening section ends with a warning if the counts
+  look like them: there are at least three dates, no variant's visitors or purchases ever fall from
+  one date to the next, and the latest date has at least twice the earliest's visitors, on all pages
+  together. It changes no number, verdict or exit code.
 - Each date is one look at the totals so far, which choose its tests. Half the allowed error is saved
   for look N, and the earlier looks share the rest. So p-values and intervals are corrected by a
   further factor of 2 at look N, 2 × (N − 1) before it, and 1 if N is 1.
@@ -104,6 +108,8 @@ It has these limits:
 - **Fix N beforehand.** Changing it once you've seen results spends the same error twice.
 - **Give only finished days.** Reading a day again as it fills is a look that wasn't planned.
 - **Count each visitor once,** on one date, even if they come back.
+- **The warning about running totals is a guess.** Growing traffic can draw it. Running totals can
+  escape it, as they do with two dates, a busy first date, or a count that was corrected downward.
 - **Expect wider intervals** than from a single reading, most of all before look N.
 - **Expect more false alarms from the split.** Up to about 0.004 of sound splits fail at any one look,
   and more than that fail at some look, since the totals are checked at each.
@@ -189,6 +195,7 @@ With `--looks` and `--first`:
 | A look's split fails just when its totals fail, or a date so far fails alone at 0.001 / N. | The date that the report's first line names is only tested. |
 | Each row of the sixth section has its own look's Visitors, Split, interval, adjusted p and verdict. But if the latest look's split fails, every verdict there is undecided. | Its Date column is only tested. |
 | Each first verdict has the verdict, date, number and visitors of the earliest look that called that page better or worse. It's `none` just when no look did, or the latest look's split fails. | That a separate run on that date gave the same verdict is only tested. Rarely, that run was refused instead, since one page's totals then happened to be the sum of the others'. |
+| The warning about running totals only adds to the end of the opening section. | Its words, and when it's given, are only tested. |
 | `--first` leaves the first six sections as they are. | That it leaves the exit code alone is only tested, except that a failed split never exits with 0. |
 
 Also only tested are the Purchases, Planned, Actual, Rate and Effect columns, that valid input gets

@@ -77,3 +77,24 @@ pub fn add_up(entries: [Entry], variant_count: Size) -> List<Sample> {
 
   sums
 }
+
+// Whether the user seems to have given each date's totals so far as its own counts. It's only a
+// guess, since traffic that keeps growing looks the same.
+pub fn look_like_running_totals(days: [Day]) -> Bool {
+  if days.size < 3 { return false }
+
+  for at in 1..days.size {
+    if has_any_count_fallen(days[at - 1].alone, days[at].alone) { return false }
+  }
+
+  i128(days[days.size - 1].alone.total.visitors) >= 2 * i128(days[0].alone.total.visitors)
+}
+
+fn has_any_count_fallen(before: Experiment, after: Experiment) -> Bool {
+  for at, variant in before.variants {
+    (was, now) = (variant.sample, after.variants[at].sample)
+    if now.visitors < was.visitors or now.purchases < was.purchases { return true }
+  }
+
+  false
+}

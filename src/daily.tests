@@ -1,4 +1,4 @@
-import ./helpers { march, sample, variant }
+import ./helpers { days_of, march, sample, variant }
 
 fn entry(day: Int, position: Size, counts: Sample) -> Entry {
   Entry { date: march(day), variant: position, sample: counts }
@@ -33,4 +33,29 @@ test "visitors add up to the largest Int and no further, in one variant or acros
 
   expect Day.new(march(2), two_pages(), entries).so_far.total == sample(most, most)
   expect Day.new(march(3), two_pages(), entries) fails :too_many_visitors
+}
+
+// Each list has one date's visitors, of whom nobody bought.
+fn is_warned_of(traffic: [List<Size>]) -> Bool {
+  look_like_running_totals(days_of(traffic.map(day => day.map(visitors => sample(0, visitors)))))
+}
+
+// It takes three dates, and twice the visitors on all pages together. A count may stay level.
+expect not is_warned_of([[10, 10], [90, 90]])
+expect is_warned_of([[10, 10], [10, 10], [20, 20]])
+expect is_warned_of([[10, 10], [10, 10], [10, 30]])
+expect not is_warned_of([[10, 10], [10, 10], [10, 29]])
+expect is_warned_of([[0, 0], [0, 0], [1, 0]])
+
+// A missing row is zero.
+expect not is_warned_of([[10, 10], [30], [40, 40]])
+expect is_warned_of([[10, 0], [30], [40, 40]])
+
+test "one count that falls, on any date and page, rules running totals out" {
+  var counts = List.filled_by(4, at => List.filled(3, sample(10 * (at + 1), 100 * (at + 1))))
+  expect look_like_running_totals(days_of(counts))
+
+  (at, page) = (each(1..4), each(0..3))
+  counts[at][page] = each(sample(10 * at - 1, 100 * at), sample(10 * at, 100 * at - 1))
+  expect not look_like_running_totals(days_of(counts))
 }

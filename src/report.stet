@@ -2,6 +2,7 @@
 // print.
 import unicode { Align }
 import ./comparison { Comparison, Interval, outsells }
+import ./daily { look_like_running_totals }
 import ./experiment { Experiment, Sample }
 import ./history { History }
 import ./look { Look, factor }
@@ -38,18 +39,28 @@ pub fn render_with_first_verdicts(history: History) -> Text {
 }
 
 pub fn render_history(history: History) -> Text {
-  // It's the latest look's own report, and a sixth section.
+  // It's the latest look's own report, with any warning, and a sixth section.
   claim history.looks.last() is some(latest)
     and result
-      == render(latest) + "\n" + unicode.format_table(history_rows(history), history_columns)
+      == render(latest, totals_warning(history))
+        + "\n"
+        + unicode.format_table(history_rows(history), history_columns)
 
-  render(history.latest()) + "\n" + unicode.format_table(history_rows(history), history_columns)
+  sixth = unicode.format_table(history_rows(history), history_columns)
+  render(history.latest(), totals_warning(history)) + "\n" + sixth
 }
 
-pub fn render(results: Readout) -> Text {
+fn totals_warning(history: History) -> Text {
+  if not look_like_running_totals(history.days) { return "" }
+  "Warning: these look like running totals. Give only each date's new visitors.\n"
+}
+
+// A `warning` is a whole line, which ends the opening section.
+pub fn render(results: Readout, warning: Str = "") -> Text {
   // The report is these five sections and nothing else, so their claims are about what's printed.
   claim result
     == split_summary(results.split, results.look)
+      + warning
       + "\n"
       + unicode.format_table(traffic_rows(results.experiment, results.split), traffic_columns)
       + "\n"
@@ -60,7 +71,7 @@ pub fn render(results: Readout) -> Text {
       + unicode.format_table(verdict_rows(results), [])
 
   sections: List<Text> = [
-    split_summary(results.split, results.look),
+    split_summary(results.split, results.look) + warning,
     unicode.format_table(traffic_rows(results.experiment, results.split), traffic_columns),
     criteria_summary(results),
     unicode.format_table(effect_rows(results), effect_columns),

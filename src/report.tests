@@ -283,8 +283,7 @@ test "the seventh section follows the other six, and a row of none ends there" {
     """
 }
 
-const totals_warning =
-  "Warning: these look like running totals. Give only each date's new visitors."
+const warning_line = "Warning: these look like running totals. Give only each date's new visitors."
 
 // A date's counts are those of every date so far, as a dashboard shows them.
 fn running_totals(counts: [List<Sample>]) -> List<List<Sample>> {
@@ -303,5 +302,5 @@ test "steady traffic draws the warning just when it's given as running totals" (
 
   mistaken = history_of(running_totals(counts), 14)
   (opening, some(tables)) = render(mistaken.latest()).cut_text("\n\n") else panic("no tables")
-  expect render_history(mistaken).starts_with("{opening}\n{totals_warning}\n\n{tables}")
+  expect render_history(mistaken).starts_with("{opening}\n{warning_line}\n\n{tables}")
 }

@@ -12,6 +12,7 @@ from fractions import Fraction
 from statistics import NormalDist
 
 NORMAL = NormalDist()
+TOTALS_WARNING = "Warning: these look like running totals. Give only each date's new visitors."
 
 
 def doubled_tail(ways, observed):
@@ -211,6 +212,13 @@ def check_first(text, gain, confidence, planned, firsts):
     first_outcomes.update(row[1] if given == firsts else "withheld" for row in seventh[1:])
 
 
+def look_like_running_totals(days):
+    series = [[day[i][k] for day in days] for i in range(len(days[0])) for k in (0, 1)]
+    visitors = [sum(n for n, _, _ in day) for day in days]
+    never_fall = all(counts == sorted(counts) for counts in series)
+    return len(days) >= 3 and never_fall and visitors[-1] >= 2 * visitors[0]
+
+
 def check_daily(days, planned, gain, confidence):
     """Reads the experiment after each day, as a team would. Returns how the splits came out."""
     totals = [(0, 0, weight) for _, _, weight in days[0]]
@@ -233,6 +241,10 @@ def check_daily(days, planned, gain, confidence):
         summary, traffic, criteria, effects, verdicts = sections
         stated = f"Look {number} of {planned}: corrected by a further factor of {factor}."
         assert criteria.pop(2) == stated.split(), text
+        if look_like_running_totals(days[:number]):
+            assert summary.pop() == TOTALS_WARNING.split(), text
+            outcomes.add("warned")
+        assert summary[-1][0] != "Warning:", text
         check_report(text, code, sections, totals, gain, confidence, factor, failed_date)
 
         look = [date, traffic[-1][1], "passed" if code == 0 else "FAILED"]
@@ -279,3 +291,5 @@ wordings, first_outcomes = set(), set()
 check_random(120, 2, 4)
 check_random(120, 5, 12)
 check_random_daily(60)
+growing = [[(1000 * k, 300 * k, 1), (1010 * k, 330 * k, 1)] for k in (1, 2, 3, 2)]
+assert check_daily(growing, 14, 0, 95) == {"passed", "warned"}
