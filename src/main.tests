@@ -1031,3 +1031,84 @@ test "traffic that grows draws none if any count falls" with scenarios {
     expect run_command("--min-gain 0 --looks 14", input: rows) == CommandResult { stdout }
   })
 }
+
+test "future dates filled with zeros are refused" with scenarios {
+  rows = """
+    date,variant,visitors,purchases,split
+    2027-03-01,control,5010,150,50
+    2027-03-01,new,4990,190,50
+    2027-03-02,control,4980,152,50
+    2027-03-02,new,5020,178,50
+    2027-03-03,control,0,0,50
+    2027-03-03,new,0,0,50
+    2027-03-04,control,0,0,50
+    2027-03-04,new,0,0,50
+    2027-03-05,control,0,0,50
+    2027-03-05,new,0,0,50
+    2027-03-06,control,0,0,50
+    2027-03-06,new,0,0,50
+    2027-03-07,control,0,0,50
+    2027-03-07,new,0,0,50
+    2027-03-08,control,0,0,50
+    2027-03-08,new,0,0,50
+    2027-03-09,control,0,0,50
+    2027-03-09,new,0,0,50
+    2027-03-10,control,0,0,50
+    2027-03-10,new,0,0,50
+    2027-03-11,control,0,0,50
+    2027-03-11,new,0,0,50
+    2027-03-12,control,0,0,50
+    2027-03-12,new,0,0,50
+    2027-03-13,control,0,0,50
+    2027-03-13,new,0,0,50
+    2027-03-14,control,0,0,50
+    2027-03-14,new,0,0,50
+
+    """
+  with_tool(() => {
+    expect run_command("--min-gain 0 --looks 14", input: rows)
+      == refused("there are no visitors from 2027-03-03 on, so leave those dates out")
+  })
+}
+
+test "an empty date before one with visitors is still a look" with scenarios {
+  rows = """
+    date,variant,visitors,purchases,split
+    2027-03-01,control,5010,150,50
+    2027-03-01,new,4990,190,50
+    2027-03-02,control,0,0,50
+    2027-03-02,new,0,0,50
+    2027-03-03,control,4980,152,50
+    2027-03-03,new,5020,178,50
+
+    """
+  stdout = """
+    Traffic split: passed
+
+    Variant  Visitors  Purchases  Planned  Actual  Split test   Adjusted p
+    control      9990        302   50.00%  49.95%  approximate      0.8875
+    new         10010        368   50.00%  50.05%  approximate      0.8875
+    Total       20000        670
+
+    Effects are in percentage points, against the first row.
+    Intervals: 95% confidence, corrected for 1 comparison.
+    Look 3 of 14: corrected by a further factor of 26.
+    Smallest gain worth having: 0.
+
+    Variant   Rate  Effect    Low   High  Test              p  Adjusted p
+    control  3.02%
+    new      3.68%   +0.65  -0.14  +1.45  approximate  0.0102      0.2665
+
+    Variant  Verdict    Why
+    new      undecided  the counts allow both a loss and a worthwhile gain
+
+    Date        Visitors  Split   Variant  Effect    Low   High  Adjusted p  Verdict
+    2027-03-01     10000  passed  new       +0.81  -0.31  +1.96      0.6445  undecided
+    2027-03-02     10000  passed  new       +0.81  -0.31  +1.96      0.6445  undecided
+    2027-03-03     20000  passed  new       +0.65  -0.14  +1.45      0.2665  undecided
+
+    """
+  with_tool(() => {
+    expect run_command("--min-gain 0 --looks 14", input: rows) == CommandResult { stdout }
+  })
+}
