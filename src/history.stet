@@ -13,6 +13,9 @@ pub type History {
   pub readonly looks: List<Readout>,
 }
   claim 1 <= @days.size <= @planned
+  // **Empty dates at the end never bring a verdict.** The last look is corrected less than the
+  // others, so it could give one with no new visitor.
+  claim @days[@days.size - 1].alone.total.visitors > 0
   claim @date_checks.size == @days.size and @looks.size == @days.size
   claim every at, day in @days { is_check_of(@date_checks[at], day.alone) }
   // **Each date is one look at the totals so far,** and takes its own share of the error.
@@ -36,6 +39,7 @@ spec fn first_failure(days: [Day], checks: [SplitCheck], planned: Looks) -> Date
 
 pub fn History.new(take days: List<Day>, planned: Looks, criteria: Criteria) -> History {
   require 1 <= days.size <= planned
+  proved require days.last() is some(latest) and latest.alone.total.visitors > 0
   claim result.days == old days and result.planned == planned
   claim every results in result.looks { identical(results.criteria, criteria) }
 
