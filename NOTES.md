@@ -31,6 +31,7 @@
     it at that look, whatever later purchases show.
 16. `--first` changes neither the first six sections nor the exit code.
 17. The warning about running totals changes no number, verdict or exit code.
+18. Dates with no visitors at a file's end never bring a verdict.
 
 ## Other rules
 - The smallest gain is in percentage points of the purchase rate: 0.5 means from 3.0% to 3.5%.
@@ -63,7 +64,9 @@
 - A share's adjusted p, or the whole split's p, that's just under 0.001 is printed as <0.0010.
 - With `--looks`, a split is compared by its own value: 50 and 50.0 are the same, but going from 1,1
   to 50,50 is a change, and is refused.
-- A date with no rows isn't a look. One whose rows have no visitors is, and passes alone.
+- A date with no rows isn't a look. One whose rows have no visitors is, if a later date has some. It
+  passes alone, and has its rows in the sixth section, though a file that ended on it is refused.
+- Empty dates at the end are reported before a bad or changed split, and before too many dates.
 - A date that fails alone fails every later look. Totals that fail only fail their own look.
 - With `--looks`, the limit on visitors is for the whole file. A variant whose totals are the sum of
   the others' is refused by its line on the earliest date, before any bad or changed split.

@@ -91,6 +91,9 @@ at the first verdict.
 - These are refused: a bad date, a variant twice on one date, a variant that the earliest date lacks,
   a split that changes, and more than N dates. The rule on sums applies to each variant's totals over
   the whole file.
+- A file whose latest date has no visitors on any page is refused, and the message names the earliest
+  of the empty dates at the end. Leave those out, even if your sheet has rows ready for them. An
+  empty date before one with visitors is still a look.
 - Running totals would be added up again, so the opening section ends with a warning if the counts
   look like them: there are at least three dates, no variant's visitors or purchases ever fall from
   one date to the next, and the latest date has at least twice the earliest's visitors, on all pages
@@ -190,6 +193,7 @@ With `--looks` and `--first`:
 | Proved | Where the proof stops |
 |-|-|
 | There's a look for each date, oldest first. It counts every row up to that date once, for the variant that the row names, and no later row. | Only tested: that the earliest date sets the variants and splits, and that earlier looks are printed the same once more dates are added. |
+| The latest look has new visitors, so empty dates at a file's end never bring a verdict. | Which date the refusal names, and that other empty dates are accepted, are only tested. |
 | The error allowed to each of the N looks adds up to what the confidence allows, and each date gets its own look's part. | The sum is of exact fractions, before they're rounded. |
 | A look's adjusted p is never lower, and its interval never narrower, than if it were corrected for the comparisons alone. | That a run without `--looks` gives those figures for the same totals is only tested. |
 | A look's split fails just when its totals fail, or a date so far fails alone at 0.001 / N. | The date that the report's first line names is only tested. |

@@ -20,9 +20,32 @@ pub fn dates_of(entries: [Entry]) -> List<Date> {
   Set.of(entries.map(entry => entry.date)).keys().sorted()
 }
 
+// The earliest of the dates at the end that have no visitors on any page.
+pub fn start_of_empty_end(entries: [Entry]) -> Date? {
+  claim if result is some(start) {
+    every entry in entries { entry.date < start or entry.sample.visitors == 0 }
+  }
+
+  claim if result is none and entries.size > 0 {
+    any visit in entries {
+      visit.sample.visitors > 0 and every entry in entries { entry.date <= visit.date }
+    }
+  }
+
+  dates = entries.map(entry => entry.date)
+  latest_visit = entries.filter(entry => entry.sample.visitors > 0).map(entry => entry.date).max()
+    else return dates.min()
+  dates.filter(date => date > latest_visit).min()
+}
+
 // Only the names and weights of the `plan` are used.
 pub fn Day.new(date: Date, plan: [Variant], entries: [Entry]) -> Day {
   claim if succeeds { result.date == date and is_day_of(result, plan, entries) }
+  claim if succeeds {
+    every entry in entries {
+      if entry.date == date { entry.sample.visitors <= result.alone.total.visitors }
+    }
+  }
 
   Day {
     date,
@@ -54,6 +77,9 @@ pub spec fn is_sum_for(variant: Int, sum: Sample, entries: [Entry]) -> Bool {
 
 fn tally(plan: [Variant], entries: [Entry]) -> Experiment {
   claim if succeeds { is_tally(result, plan, entries) }
+  claim if succeeds {
+    every entry in entries { entry.sample.visitors <= result.total.visitors }
+  }
 
   sums = add_up(entries, plan.size)
   Experiment.new(List.filled_by(plan.size, at => Variant { ..plan[at], sample: sums[at] }))
@@ -63,6 +89,12 @@ fn tally(plan: [Variant], entries: [Entry]) -> Experiment {
 pub fn add_up(entries: [Entry], variant_count: Size) -> List<Sample> {
   claim if succeeds {
     result.size == variant_count and every at, sum in result { is_sum_for(at, sum, entries) }
+  }
+
+  claim if succeeds {
+    every entry in entries {
+      entry.variant < variant_count and entry.sample.visitors <= result[entry.variant].visitors
+    }
   }
 
   var sums = List.filled(variant_count, Sample { visitors: 0, purchases: 0 })

@@ -65,6 +65,9 @@ pub fn parse_daily(text: Str, planned: Looks, chosen: Text? = none) -> List<Day>
 
 fn to_days(rows: [Row], planned: Looks, chosen: Text?) -> List<Day> {
   claim if succeeds { result.size <= planned }
+  claim if succeeds {
+    result.last() is some(latest) and latest.alone.total.visitors > 0
+  }
 
   // **There's a day for each date,** with the counts of just these rows.
   claim if succeeds {
@@ -91,6 +94,11 @@ fn to_days(rows: [Row], planned: Looks, chosen: Text?) -> List<Day> {
   move_to_front(edit first_rows, find_control(first_rows, chosen))
   entries = to_entries(rows, first_rows)
   refuse_total(with_totals(first_rows, entries), chosen)
+
+  // This comes first, since a prepared sheet may also have blank splits or too many dates.
+  if daily.start_of_empty_end(entries) is some(date) {
+    fail Invalid { message: "there are no visitors from {date} on, so leave those dates out" }
+  }
 
   plan = to_variants(first_rows)
   for at, row in rows { refuse_changed_split(row, plan[entries[at].variant]) }

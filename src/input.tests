@@ -202,7 +202,7 @@ test "a date that isn't real, or is written another way, is refused" {
 }
 
 expect daily_refusal("{first_day}2028-02-29,a,1,0,1") == "accepted"
-expect daily_refusal("{first_day}9999-12-31,a,0,0,1.000") == "accepted"
+expect daily_refusal("{first_day}9999-12-31,a,1,0,1.000") == "accepted"
 expect daily_refusal("{first_day}2027-03-01,A,1,0,1") == "line 4: A is listed twice on 2027-03-01"
 expect daily_refusal("{first_day}2027-03-02,c,0,0,1") == "line 4: c has no row on the earliest date"
 expect daily_refusal("{first_day}2027-02-28,a,1,0,1") == "line 3: b has no row on the earliest date"
@@ -247,3 +247,33 @@ test "damaged daily input is read or refused, with no panic" (position: u16, new
   if new_byte is some(byte) { bytes[index] = byte } else { bytes.truncate(index) }
   _ = daily_refusal(bytes.utf8_lossy())
 }
+
+fn empty_from(day: Int) -> Text {
+  "there are no visitors from {march(day)} on, so leave those dates out"
+}
+
+test "dates are refused just when they're empty and at the end, and the earliest is named" {
+  // On each of four dates there's no visitor, one for a, or one for b. The newest is listed first.
+  visits = List.filled_by(4, _ => each((0, 0), (1, 0), (0, 1)))
+  rows = List.filled_by(4, at => {
+    "{march(at + 1)},a,{visits[at].0},0,1\n{march(at + 1)},b,{visits[at].1},0,1\n"
+  })
+
+  var kept = 4
+  while kept > 0 and visits[kept - 1] == (0, 0) { kept -= 1 }
+
+  text = "date,{header}{rows.reversed().join("")}"
+  if kept == 4 {
+    expect parse_daily(text, 4).size == 4
+  } else {
+    expect parse_daily(text, 4) fails Invalid { message: empty_from(kept + 1) }
+  }
+}
+
+// That's the reason given even if rows are missing, splits are blank or there are too many dates.
+expect daily_refusal("{first_day}2027-03-05,b,0,0,1") == empty_from(5)
+expect daily_refusal("{first_day}2027-03-02,a,0,0,") == empty_from(2)
+expect daily_refusal("{first_day}2027-03-02,a,0,0,1\n2027-03-03,a,0,0,1") == empty_from(2)
+
+// Without --looks there are no dates to be empty.
+expect refusal("date,{header}2027-03-01,a,0,0,1\n2027-03-01,b,0,0,1") == "accepted"
