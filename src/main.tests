@@ -1112,3 +1112,49 @@ test "an empty date before one with visitors is still a look" with scenarios {
     expect run_command("--min-gain 0 --looks 14", input: rows) == CommandResult { stdout }
   })
 }
+
+test "a tiny variant doesn't hide a skewed split" with scenarios {
+  rows = """
+    variant,visitors,purchases,split
+    control,10311,300,1000
+    a,9689,420,1000
+    b,10309,300,1000
+    c,9691,300,1000
+    d,50,1,5
+
+    """
+  stdout = """
+    Traffic split: FAILED, with a whole-split p below 0.001.
+    Visitors weren't divided as planned, so don't rely on the effects below.
+    Whole split: chi-square p <0.0001, leaving out 1 variant with small counts
+
+    Variant  Visitors  Purchases  Planned  Actual  Split test   Adjusted p
+    control     10311        300   24.97%  25.75%  approximate      0.0017
+    a            9689        420   24.97%  24.19%  approximate      0.0017
+    b           10309        300   24.97%  25.74%  approximate      0.0018
+    c            9691        300   24.97%  24.20%  approximate      0.0018
+    d              50          1    0.12%   0.12%  exact            1.0000
+    Total       40050       1321
+
+    Effects are in percentage points, against the first row.
+    Intervals: 95% confidence, corrected for 4 comparisons.
+    Smallest gain worth having: 0.
+
+    Variant   Rate  Effect    Low    High  Test               p  Adjusted p
+    control  2.91%
+    a        4.33%   +1.43  +0.77   +2.10  approximate  <0.0001     <0.0001
+    b        2.91%   +0.00  -0.59   +0.59  approximate   0.9981      1.0000
+    c        3.10%   +0.19  -0.42   +0.79  approximate   0.4405      1.0000
+    d        2.00%   -0.91  -3.09  +10.60  exact         1.0000      1.0000
+
+    Variant  Verdict    Why
+    a        undecided  the traffic split failed its check
+    b        undecided  the traffic split failed its check
+    c        undecided  the traffic split failed its check
+    d        undecided  the traffic split failed its check
+
+    """
+  with_tool(() => {
+    expect run_command("--min-gain 0", input: rows) == CommandResult { exit_code: 1, stdout }
+  })
+}
