@@ -76,6 +76,21 @@ test "the variants' order doesn't change the whole split's p by a single bit" (s
   expect check_of(traffic).whole == whole
 }
 
+test "variants with small counts never change the whole split's p" (seed: u32) {
+  var rng = random.new(seed)
+  var traffic = uneven_traffic(edit rng)
+  for edit pair in traffic { pair.1 *= 10_000 }  // Now a weight of 1 is about one visitor.
+
+  whole = check_of(traffic).whole
+  for _ in 0..3 {
+    // Either its visitors are few, or its plan is for few.
+    (few, any_count) = (rng.below(90), rng.below(200))
+    tiny = if rng.below(2) == 0 { (few, 1 + any_count) } else { (any_count, 1 + few) }
+    traffic.insert(rng.below(traffic.size + 1), tiny)
+    expect check_of(traffic).whole == whole
+  }
+}
+
 test "a share that fails isn't excused by a whole split that passes" {
   split = check_of(List.filled_by(10, at => (if at == 0 { 10_405 } else { 9955 }, 1)))
   expect split.whole is :chi_square(p) and p > 0.03
