@@ -32,6 +32,8 @@
 16. `--first` changes neither the first six sections nor the exit code.
 17. The warning about running totals changes no number, verdict or exit code.
 18. Dates with no visitors at a file's end never bring a verdict.
+19. Setting small variants aside never passes a split: the shares' own tests are still of every
+    variant, and of all the visitors.
 
 ## Other rules
 - The smallest gain is in percentage points of the purchase rate: 0.5 means from 3.0% to 3.5%.
@@ -58,6 +60,8 @@
 - With two variants the split is one test, and isn't corrected. With more, the shares are corrected
   for one test for each variant, so 10289, 9855 and 9856 visitors on an equal plan pass, though they
   would fail uncorrected. `--confidence` changes neither check of the split.
+- Small variants are set aside once. A count that's only small among those that are left isn't set
+  aside in turn, and leaves the whole split untested.
 - `--confidence` is from 50 to 99.9999, so that 0.95 is refused and not misread.
 - Rates and effects have 2 decimals, or up to 13 if the narrowest interval needs them, or if rounding
   would make an interval seem to give another verdict or reason. Verdicts use the unrounded values.

@@ -155,11 +155,17 @@ Bonferroni's correction applies to them and to the intervals.
 With three or more variants, the whole split is also tested, by Pearson's chi-square of the visitors
 against the plan, with one degree of freedom fewer than there are variants. That test isn't
 corrected, and doesn't count in the shares' correction. The split fails if its p is below 0.001, or
-if any variant's share has an adjusted p below 0.001. This has two limits:
+if any variant's share has an adjusted p below 0.001.
+
+Variants whose shares get the exact test are set aside first, and the rest are tested as if the file
+held only their rows. The line then ends as in `p 0.8025, leaving out 2 variants with small counts`.
+The same goes for each look's totals, and for each date alone. This has three limits:
 
 - Either check can raise a false alarm, so up to about 0.002 of sound splits fail.
-- If any share gets the exact test, the whole split isn't tested, and the shares alone decide. Then
-  several shares that are each a little off can still pass.
+- If fewer than three variants are left, or a count is small among them, the whole split isn't
+  tested, and the shares alone decide. Then several shares that are each a little off can still pass.
+- The variants that are set aside are only checked by their own shares, so several of those can each
+  be a little off too.
 
 ## What's proved, and what's tested
 The rules below are proved for every input on which the program finishes, whatever the C library
@@ -175,7 +181,7 @@ answers. They share three gaps, which are only tested:
 | Proved | Where the proof stops |
 |-|-|
 | If a variant's share of the traffic or the whole split fails its check, the report says so, calls no page better or worse, and doesn't exit with 0. The check is of this experiment's own visitors and plan. | |
-| The whole split is tested just when there are three or more variants and no share's counts are small. Its p isn't corrected. | The line that shows that p is only tested. |
+| The whole split is tested just when three or more variants are left after those with small counts are set aside, and no count is small among them. The test is given just those variants, and its p isn't corrected. | The line that shows that p, and how many were left out, is only tested. |
 | If the split passes, a page is better or worse just when the interval shown for it says so. The reason beside the verdict is true of that interval. | |
 | A page is only called better if it sold at a higher rate than the control, and worse if at a lower one. | It rests on checks, on every call, that an effect is within 100 points of zero and lies inside its interval. |
 | A page is only called better or worse if its adjusted p is below what the confidence allows, which is 0.05 at 95%. Otherwise its interval includes zero. | An exact interval can include zero even when the p is low enough, as explained below. |

@@ -12,6 +12,10 @@ pub fn march(day: Int) -> Date { Date.of(2027, 3, day) else panic("March has 31 
 
 // Each list has one date's counts, from 1 March on, for variants with equal splits.
 pub fn days_of(counts: [List<Sample>]) -> List<Day> {
+  days_on_plan(counts, counts[0].map(own => variant(own)))
+}
+
+pub fn days_on_plan(counts: [List<Sample>], plan: [Variant]) -> List<Day> {
   var entries = List<Entry>()
   for at, day in counts {
     for position, own in day {
@@ -19,7 +23,6 @@ pub fn days_of(counts: [List<Sample>]) -> List<Day> {
     }
   }
 
-  plan = counts[0].map(own => variant(own))
   daily.dates_of(entries).map(date => Day.new(date, plan, entries))
 }
 

@@ -1,6 +1,6 @@
 import random
 import ./experiment { Count }
-import ./helpers { days_of, march, sample }
+import ./helpers { days_of, days_on_plan, march, sample, variant }
 
 const criteria = Criteria { min_gain: 0.0, confidence: 95.0 }
 
@@ -24,6 +24,19 @@ test "that goes for its whole split too" {
   traffic: List<List<Count>> = [List.filled(4, 100_000), [10_220, 9780, 10_220, 9780]]
   expect passes(history_of(traffic, 4)) == [true, false]
   expect passes(history_of(traffic, 5)) == [true, true]
+}
+
+test "a tiny variant hides it neither on a date nor in the totals" {
+  // The same four pages, with one whose plan is for about 50 visitors on the second date.
+  (sound, skewed) = ([100_000, 100_000, 100_000, 100_000, 500], [10_220, 9780, 10_220, 9780, 50])
+  plan = [200, 200, 200, 200, 1].map(weight => variant(sample(0, 0), weight))
+  days = days_on_plan([sound, skewed].map(day => day.map(visitors => sample(0, visitors))), plan)
+  expect passes(History.new(days, 4, criteria)) == [true, false]
+  expect passes(History.new(days, 5, criteria)) == [true, true]
+
+  alone = days_on_plan([skewed.map(visitors => sample(0, visitors))], plan)
+  latest = History.new(alone, 5, criteria).latest()
+  expect not latest.has_split_passed() and latest.look?.failed_date is none
 }
 
 test "totals that fail can recover, if no date fails alone" {

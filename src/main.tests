@@ -180,7 +180,7 @@ test "when both checks fail, the first line is about the shares" with scenarios 
   })
 }
 
-test "one small share leaves the whole split untested" with scenarios {
+test "one small share of three leaves the whole split untested" with scenarios {
   rows = "control,9980,300,499\nb,9982,410,499\ncanary,38,1,2\n"
   stdout = """
     Traffic split: passed

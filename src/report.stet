@@ -8,7 +8,7 @@ import ./history { History }
 import ./look { Look, factor }
 import ./probability { Probability }
 import ./readout { Finding, Readout, is_failed_split }
-import ./split { SplitCheck, WholeTest, has_failed, has_failed_share, is_check_of }
+import ./split { SplitCheck, has_failed, has_failed_share, is_check_of }
 
 const traffic_columns: List<Align> = [:left, :right, :right, :right, :right, :left, :right]
 const effect_columns: List<Align> = [:left, :right, :right, :right, :right, :left, :right, :right]
@@ -94,7 +94,7 @@ fn split_summary(check: SplitCheck, look: Look?) -> Text {
     }
   )
 
-  whole = whole_split_line(check.whole)
+  whole = whole_split_line(check)
   cause = if not check.have_shares_passed() {
     "with an adjusted p below {split.alarm_level}"
   } else if not check.has_passed() {
@@ -112,12 +112,18 @@ fn split_summary(check: SplitCheck, look: Look?) -> Text {
     """
 }
 
-fn whole_split_line(whole: WholeTest) -> Text {
-  match whole {
-    :chi_square(p) => "Whole split: chi-square p {split_p_text(p)}\n"
+fn whole_split_line(check: SplitCheck) -> Text {
+  match check.whole {
+    :chi_square(p) => "Whole split: chi-square p {split_p_text(p)}{left_out_clause(check)}\n"
     :small_counts => "Whole split: not tested, since some counts are small\n"
     :two_variants => ""
   }
+}
+
+fn left_out_clause(check: SplitCheck) -> Text {
+  count = check.left_out_count()
+  if count == 0 { return "" }
+  ", leaving out {count.with_noun("variant", "variants")} with small counts"
 }
 
 fn traffic_rows(experiment: Experiment, check: SplitCheck) -> List<List<Text>> {

@@ -1,5 +1,5 @@
 // Two-sided tests, each of which picks an exact or an approximate method to suit its counts.
-import ./experiment { Count, Experiment, Sample, Weight }
+import ./experiment { Count, Sample, Weight }
 import ./libm { Libm }
 import ./probability { Cell, Probability }
 
@@ -40,6 +40,15 @@ pub spec fn has_small_count(a: Sample, b: Sample) -> Bool {
 pub spec fn has_small_share(visitors: Int, total: Int, weight: Int, total_weight: Int) -> Bool {
   min(visitors, total - visitors) < 100
     or total * min(weight, total_weight - weight) < 100 * total_weight
+}
+
+// Whether any would be small if these were the only variants.
+pub spec fn has_small_share_among(shares: [ShareTest]) -> Bool {
+  total = shares.sum(share => share.visitors)
+  total_weight = shares.sum(share => share.weight)
+  any share in shares {
+    has_small_share(share.visitors, total, share.weight, total_weight)
+  }
 }
 
 // Tests whether two pages sell at different rates, by Fisher's exact test or the pooled z test.
@@ -91,21 +100,23 @@ pub fn compare_share(
   ShareTest { visitors, total, weight, total_weight, method: :approximate, p }
 }
 
-// Tests all the variants' visitors against the plan at once, by Pearson's chi-square.
-pub fn compare_split(experiment: Experiment) -> Probability {
-  // **Small counts never get this test,** which is approximate.
-  proved require every variant in experiment.variants {
-    not has_small_share(
-      variant.sample.visitors, experiment.total.visitors, variant.weight, experiment.total_weight,
-    )
-  }
+// Tests these variants' visitors against their plan at once, by Pearson's chi-square, as if there
+// were no other variants. There's no p if a count is small among them.
+pub fn compare_split(shares: [ShareTest]) -> Probability? {
+  require shares.size >= 2
 
-  var cells = experiment.variants.map(variant => Cell {
-    observed: variant.sample.visitors,
-    trials: experiment.total.visitors,
-    part: variant.weight,
-    whole: experiment.total_weight,
-  })
+  // **Small counts never get this test,** which is approximate.
+  claim (result is none) == has_small_share_among(shares)
+  claim if has_small_share_among(shares) { probability.chi_square_tail never called }
+
+  total = shares.sum(share => share.visitors)
+  total_weight = shares.sum(share => share.weight)
+  var cells = List<Cell>()
+  for share in shares {
+    (own, rest) = cells_of(share.visitors, total, share.weight, total_weight)
+    if is_small(own) or is_small(rest) { return none }
+    cells.push(own)
+  }
 
   // A sum of floats depends on their order, and which variant comes first mustn't change the p.
   cells.sort_by(cell => (cell.observed, cell.part))

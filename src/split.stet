@@ -1,9 +1,9 @@
 // Checks that visitors were divided as planned, by testing each variant's share against the rest,
-// and then all of them together.
+// and then together all of those whose counts are large.
 import ./correction { is_adjusted }
 import ./experiment { Experiment }
 import ./probability { Probability }
-import ./significance { ShareTest, has_small_share }
+import ./significance { ShareTest, has_small_share, has_small_share_among }
 
 // This is strict, since a false alarm throws a whole experiment away. The shares together have
 // this chance of one, and so does the whole split.
@@ -23,10 +23,22 @@ pub type SplitCheck { pub readonly shares: List<Share>, pub readonly whole: Whol
   claim every share in @shares {
     is_adjusted(share.adjusted_p, share.plain.p, if @shares.size > 2 { @shares.size } else { 1 })
   }
-  // **The whole split is tested** just when there are three or more variants and no small counts.
+  // **The whole split is tested** just when three or more variants have no small counts, either in
+  // the experiment or among themselves.
   claim (@whole is :two_variants) == (@shares.size == 2)
   claim (@whole is :chi_square(_))
-    == (@shares.size >= 3 and every share in @shares { share.plain.method == :approximate })
+    == (large_shares(@shares).size >= 3 and not has_small_share_among(large_shares(@shares)))
+
+// The shares that the whole split's test is of.
+fn large_shares(shares: [Share]) -> List<ShareTest> {
+  claim result.size == shares.count(share => share.plain.method != :exact)
+  claim every plain in result { plain.method != :exact }
+  claim every share in shares { share.plain.method == :exact or result.has(share.plain) }
+
+  shares.map(share => share.plain).filter(plain => plain.method is :approximate)
+}
+
+pub fn SplitCheck.left_out_count(self) -> Int { @shares.size - large_shares(@shares).size }
 
 // The rule as README.md words it, apart from the code's `has_passed` and `alarm_level`.
 pub spec fn has_failed(split: SplitCheck) -> Bool { has_failed_at(split, 0.001) }
@@ -73,9 +85,11 @@ pub fn check(experiment: Experiment) -> SplitCheck {
     )
   }
 
-  // The whole split's p is this experiment's, and isn't corrected.
+  // The whole split's p is of this experiment's large shares, and isn't corrected.
   claim if result.whole is :chi_square(p) {
-    last significance.compare_split(experiment) returned plain and p == plain
+    last significance.compare_split(tested) returned some(plain)
+      and identical(tested, large_shares(result.shares))
+      and p == plain
   }
 
   // With two variants, each one's test is the other's, so there's only one.
@@ -91,12 +105,13 @@ pub fn check(experiment: Experiment) -> SplitCheck {
     shares.push(Share { plain, adjusted_p: correction.adjusted_p(plain.p, tests) })
   }
 
+  large = large_shares(shares)
   whole: WholeTest = if shares.size == 2 {
     :two_variants
-  } else if shares.any(share => share.plain.method is :exact) {
-    :small_counts
+  } else if large.size >= 3 and significance.compare_split(large) is some(p) {
+    :chi_square(p)
   } else {
-    :chi_square(significance.compare_split(experiment))
+    :small_counts
   }
 
   SplitCheck { shares, whole }

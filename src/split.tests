@@ -102,3 +102,13 @@ expect check_of([(100, 1), (100, 1), (100, 1)]).whole == :chi_square(1.0)
 expect check_of([(99, 1), (101, 1), (100, 1)]).whole == :small_counts
 expect check_of([(100, 99), (100, 101), (100, 100)]).whole == :small_counts
 expect check_of([(0, 1), (0, 1), (0, 1)]).whole == :small_counts
+
+// It takes three variants that are left, whichever they are.
+expect check_of([(5, 1), (100, 20), (100, 20), (100, 20)]).whole == :chi_square(1.0)
+expect check_of([(5, 1), (100, 20), (100, 20), (5, 1)]).whole == :small_counts
+
+test "a count that's only small among those that are left stops the test, and isn't set aside" {
+  // The first variant's plan is for 101 of all the visitors, and for 99.5 of the four pages'.
+  split = check_of([(100, 10), (1280, 130), (1280, 130), (1320, 130), (70, 1)])
+  expect split.left_out_count() == 1 and split.whole == :small_counts
+}

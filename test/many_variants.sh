@@ -16,4 +16,5 @@ echo starved,0,0,1 >> many.csv
 code=0
 "$PROGRAM" --min-gain 0 many.csv > out || code=$?
 test "$code" = 1
+grep -qx 'Whole split: chi-square p 1.0000, leaving out 1 variant with small counts' out
 test "$(grep -cE '^[a-z0-9]+ +undecided +the traffic split failed its check$' out)" = 2000

@@ -20,9 +20,14 @@ def doubled_tail(ways, observed):
     return min(1.0, float(Fraction(2 * tail, sum(ways))))
 
 
-def share_test(visitors, total, weight, whole):
+def is_large(visitors, total, weight, whole):
     expected = Fraction(total * weight, whole)
-    if min(visitors, total - visitors, expected, total - expected) >= 100:
+    return min(visitors, total - visitors, expected, total - expected) >= 100
+
+
+def share_test(visitors, total, weight, whole):
+    if is_large(visitors, total, weight, whole):
+        expected = Fraction(total * weight, whole)
         z = (visitors - expected) / math.sqrt(expected * (whole - weight) / whole)
         return "approximate", 2 * NORMAL.cdf(-abs(z))
     ways = [(whole - weight) ** total]
@@ -39,6 +44,19 @@ def whole_split_p(rows, total, whole):
     points = [root + 12 * (i + 0.5) / steps for i in range(steps)]
     area = sum(x ** (degrees - 1) * math.exp(-x * x / 2) for x in points) * 12 / steps
     return area / 2 ** (degrees / 2 - 1) / math.gamma(degrees / 2)
+
+
+def whole_split_test(rows):
+    """Returns the p, or None if there's no test, and how many variants were set aside."""
+    def large_among(rows):
+        total, whole = sum(row[0] for row in rows), sum(row[2] for row in rows)
+        return [row for row in rows if is_large(row[0], total, row[2], whole)]
+
+    left = large_among(rows)
+    p = None
+    if len(left) >= 3 and large_among(left) == left:
+        p = whole_split_p(left, sum(row[0] for row in left), sum(row[2] for row in left))
+    return p, len(rows) - len(left)
 
 
 def score(x1, n1, x0, n0, effect):
@@ -133,14 +151,19 @@ def check_report(text, code, sections, rows, gain, confidence, factor=1, failed_
         check_p(line[6], p)
         is_sound = is_sound and p >= 0.001
     outcome = "passed" if is_sound else "FAILED, with an adjusted p below 0.001."
+    p, left_out = whole_split_test(rows)
     if len(rows) == 2:
         assert summary[-1][0] != "Whole", text
-    elif any(line[5] == "exact" for line in traffic[1:-1]):
+    elif p is None:
         assert summary[-1] == "Whole split: not tested, since some counts are small".split(), text
     else:
-        p = whole_split_p(rows, total, whole)
-        assert summary[-1][:-1] == "Whole split: chi-square p".split(), text
-        check_p(summary[-1][-1], p)
+        printed = summary[-1][4].rstrip(",")
+        noun = "variant" if left_out == 1 else "variants"
+        clause = f", leaving out {left_out} {noun} with small counts" if left_out else ""
+        assert summary[-1] == f"Whole split: chi-square p {printed}{clause}".split(), text
+        check_p(printed, p)
+        if left_out:
+            tiny_outcomes.add((noun, p < 0.001))
         if is_sound and p < 0.001:
             is_sound, outcome = False, "FAILED, with a whole-split p below 0.001."
     if is_sound and failed_date:
@@ -192,13 +215,22 @@ def check_random(experiments, fewest, most):
     assert len(wordings) == 6, f"each reason should be given, but there were only {wordings}"
 
 
+def check_random_with_tiny(experiments):
+    for _ in range(experiments):
+        weights = [40] * rng.randint(2, 4) + [rng.randint(1, 11) for _ in range(rng.randint(1, 2))]
+        rng.shuffle(weights)
+        counts = [max(1, round(rng.gauss(10 * w, 2 * math.sqrt(10 * w)))) for w in weights]
+        check([(n, n // 20, weight) for n, weight in zip(counts, weights)], 0, 95)
+
+    assert len(tiny_outcomes) == 4, f"each noun should pass and fail, but got {tiny_outcomes}"
+
+
 def lowest_split_p(rows):
     total, whole = sum(row[0] for row in rows), sum(row[2] for row in rows)
     shares = [share_test(n, total, weight, whole) for n, _, weight in rows]
     lowest = min(p for _, p in shares) * (1 if len(rows) == 2 else len(rows))
-    if len(rows) == 2 or any(method == "exact" for method, _ in shares):
-        return lowest
-    return min(lowest, whole_split_p(rows, total, whole))
+    p, _ = whole_split_test(rows)
+    return lowest if p is None else min(lowest, p)
 
 
 def check_first(text, gain, confidence, planned, firsts):
@@ -287,9 +319,10 @@ def check_random_daily(experiments):
 
 
 rng = random.Random(1)
-wordings, first_outcomes = set(), set()
+wordings, first_outcomes, tiny_outcomes = set(), set(), set()
 check_random(120, 2, 4)
 check_random(120, 5, 12)
 check_random_daily(60)
+check_random_with_tiny(40)
 growing = [[(1000 * k, 300 * k, 1), (1010 * k, 330 * k, 1)] for k in (1, 2, 3, 2)]
 assert check_daily(growing, 14, 0, 95) == {"passed", "warned"}
