@@ -1158,3 +1158,64 @@ test "a tiny variant doesn't hide a skewed split" with scenarios {
     expect run_command("--min-gain 0", input: rows) == CommandResult { exit_code: 1, stdout }
   })
 }
+
+test "ditto marks that would swallow a row are refused" with scenarios {
+  rows = """
+    variant,visitors,purchases,split,notes
+    control,20000,600,1,spring
+    a,20000,700,1,"
+    b,15000,400,1,"
+
+    """
+  with_tool(() => {
+    expect run_command("--min-gain 0", input: rows) == refused(
+      "line 3: a cell has a line break and three or more commas, so look for a stray quote"
+    )
+  })
+}
+
+test "other quoted cells are read, and two small variants are left out" with scenarios {
+  rows = """
+    variant,visitors,purchases,split,notes
+    control,20060,600,400,"Spring sale, week 1
+    kept, as before"
+    staff,47,2,1,"red, green, blue, grey"
+    a,9950,372,200,
+    b,9990,305,200,x
+    canary,97,3,2,
+
+    """
+  stdout = """
+    Traffic split: passed
+    Whole split: chi-square p 0.8025, leaving out 2 variants with small counts
+
+    Variant  Visitors  Purchases  Planned  Actual  Split test   Adjusted p
+    control     20060        600   49.81%  49.97%  approximate      1.0000
+    staff          47          2    0.12%   0.12%  exact            1.0000
+    a            9950        372   24.91%  24.79%  approximate      1.0000
+    b            9990        305   24.91%  24.89%  approximate      1.0000
+    canary         97          3    0.25%   0.24%  exact            1.0000
+    Total       40144       1282
+
+    Effects are in percentage points, against the first row.
+    Intervals: 95% confidence, corrected for 4 comparisons.
+    Smallest gain worth having: 0.
+
+    Variant   Rate  Effect    Low    High  Test              p  Adjusted p
+    control  2.99%
+    staff    4.26%   +1.26  -2.77  +14.78  exact        0.8258      1.0000
+    a        3.74%   +0.75  +0.20   +1.33  approximate  0.0006      0.0023
+    b        3.05%   +0.06  -0.45   +0.60  approximate  0.7669      1.0000
+    canary   3.09%   +0.10  -2.65   +7.60  exact        1.0000      1.0000
+
+    Variant  Verdict    Why
+    staff    undecided  the counts allow both a loss and a worthwhile gain
+    a        better     it sells more, by enough to be worth having
+    b        undecided  the counts allow both a loss and a worthwhile gain
+    canary   undecided  the counts allow both a loss and a worthwhile gain
+
+    """
+  with_tool(() => {
+    expect run_command("--min-gain 0", input: rows) == CommandResult { stdout }
+  })
+}
