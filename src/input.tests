@@ -277,3 +277,35 @@ expect daily_refusal("{first_day}2027-03-02,a,0,0,1\n2027-03-03,a,0,0,1") == emp
 
 // Without --looks there are no dates to be empty.
 expect refusal("date,{header}2027-03-01,a,0,0,1\n2027-03-01,b,0,0,1") == "accepted"
+
+// The visitors that are reported, or none if the file is refused.
+fn visitors_in(text: Str, is_daily: Bool) -> Int? {
+  {
+    if is_daily { return parse_daily(text, 1)[0].so_far.total.visitors }
+    parse(text).total.visitors
+  } catch _ {
+    none
+  }
+}
+
+test "ditto marks in any two cells never lose a row" {
+  // With just four columns, a swallowed row has the fewest commas that it can.
+  width = each(4, 5, 6)
+  (is_daily, ending) = (width == 6, each("\n", "\r\n"))
+  var cells = List<Str>()
+  cells.extend(["variant", "visitors", "purchases", "split", "notes", "date"][..width])
+  for name in ["a", "b", "c", "d"] {
+    cells.extend([name, "100", "3", "1", "spring", "2027-03-01"][..width])
+  }
+
+  for second in 0..cells.size {
+    for first in 0..second {
+      var marked = copy cells
+      (marked[first], marked[second]) = ("\"", "\"")
+      text = marked.chunks(width).map(row => row.join(",")).join(ending)
+      if visitors_in(text, is_daily) is some(visitors) { expect visitors == 400 }
+    }
+  }
+
+  expect visitors_in(cells.chunks(width).map(row => row.join(",")).join(ending), is_daily) == 400
+}
