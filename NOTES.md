@@ -41,6 +41,8 @@
 - A count is small if it's under 100, whether it was observed or expected.
 - Columns may be in any order and any case, other columns are ignored, and cells are trimmed. Two
   columns with the same heading are refused, even if neither is used.
+- A line break in a cell is an LF or a CR, even one that trimming would drop. A cell with one and
+  three commas is reported before any other fault, except CSV that can't be read up to its row's end.
 - Two names that differ only in case, or in invisible characters, are the same variant, and a
   repeated variant is refused, not added up. With `--looks` that goes for each date. Without it, the
   refusal suggests `--looks` if there's a date column, whose cells are never read.

@@ -42,6 +42,9 @@ the program.
   refused if its visitors and purchases both equal the sums of all the other rows', and at least two
   of those have visitors, unless it's named `control` or chosen by `--control`. So a real page can,
   rarely, be refused, and a total whose counts don't add up is only caught by its name.
+- Two stray quotes, such as ditto marks, make one cell of the rows between them. So a file is refused
+  if any cell or heading, used or not, holds both a line break and three or more commas. A real note
+  can be refused too: take out its line breaks or its commas.
 - `--min-gain` is the smallest gain worth having, in **percentage points**: 0.5 is from 3% to 3.5%.
 - `--confidence` is 95 unless you give another percentage.
 - It exits with 0 for a readout, 1 for a readout whose split failed, 2 for input or options that
@@ -171,8 +174,8 @@ The same goes for each look's totals, and for each date alone. This has three li
 The rules below are proved for every input on which the program finishes, whatever the C library
 answers. They share three gaps, which are only tested:
 
-- **Reading:** the options, the file, its cells and the planned split, and telling whether two names
-  are the same.
+- **Reading:** the options, the file, its cells and the planned split, refusing stray quotes, and
+  telling whether two names are the same.
 - **The statistics:** the values of the uncorrected p-values and of the intervals' ends. So it isn't
   proved that false verdicts are as rare as the confidence says.
 - **Printing:** turning effects and p-values into text, with enough decimals, and lining cells up.

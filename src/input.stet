@@ -230,12 +230,36 @@ fn weight_of(row: Row) -> Weight {
 fn read_table(text: Str, is_daily: Bool) -> List<Row> {
   claim if succeeds { last read_rows returned rows and result == rows }
 
+  // Any other fault in the CSV is met again below, in its turn among the rows' faults.
+  refuse_swallowed_row(text) catch csv.ParseError(_) {}
+
   var reader = csv.named_reader(text, ',')
   reader.rename_columns(name => name.trim().lower_ascii())
   for column in columns { check_has_column(reader, column) }
   if is_daily { check_has_column(reader, "date") }
 
   read_rows(edit reader, is_daily)
+}
+
+// To CSV, two stray quotes and all the rows between them are one cell. This has its own reader, to
+// see the headings untrimmed, and rows that the quotes have left with the wrong number of cells.
+fn refuse_swallowed_row(text: Str) {
+  if not text.has('"') { return }
+
+  var reader = csv.reader(text, ',')
+  while reader.next() {
+    if reader.row.any(content => could_hold_row(content)) {
+      fail invalid_row(
+        reader.line,
+        "a cell has a line break and three or more commas, so look for a stray quote",
+      )
+    }
+  }
+}
+
+// The shortest row has four cells, and so three commas.
+fn could_hold_row(content: Str) -> Bool {
+  (content.has('\n') or content.has('\r')) and content.count(",") >= 3
 }
 
 fn check_has_column(reader: csv.Reader, column: Str) {

@@ -303,9 +303,40 @@ test "ditto marks in any two cells never lose a row" {
       var marked = copy cells
       (marked[first], marked[second]) = ("\"", "\"")
       text = marked.chunks(width).map(row => row.join(",")).join(ending)
-      if visitors_in(text, is_daily) is some(visitors) { expect visitors == 400 }
+      expect visitors_in(text, is_daily) is none | some(400)
     }
   }
 
   expect visitors_in(cells.chunks(width).map(row => row.join(",")).join(ending), is_daily) == 400
 }
+
+fn stray_quote(line: Int) -> Text {
+  "line {line}: a cell has a line break and three or more commas, so look for a stray quote"
+}
+
+const noted_header = "variant,visitors,purchases,split,notes\n"
+
+test "a cell is refused just when it has both a line break and three commas" {
+  (commas, line_break) = (each(0..=4), each("", "\n", "\r\n", "\r"))
+  note = each("{",".repeat(commas)}{line_break}", "{line_break}{"x,".repeat(commas)}")
+  expect refusal("{noted_header}a,1,0,1,\nb,1,0,1,\"{note}\"")
+    == if commas >= 3 and line_break != "" { stray_quote(3) } else { "accepted" }
+}
+
+// The two have to be in the same cell.
+expect refusal("{noted_header}\"a,,,\",1,0,1,\"x\ny\"\nb,1,0,1,") == "accepted"
+
+// The line is where the row begins, counting blank lines and those in earlier cells.
+expect refusal("{noted_header}a,1,0,1,\"x\ny\"\n\n\"b\nc\",1,0,1,\"\nd,1,0,1,\"") == stray_quote(5)
+
+expect refusal("\u{feff}\n\nvariant,visitors,purchases,split,\"\na,1,0,1,\"\nb,1,0,1,")
+  == stray_quote(3)
+
+// It's the reason given even if the marks also spoil the header, a count or the row's length.
+expect refusal("variant,\",purchases,split\na,\",0,1") == stray_quote(1)
+expect refusal("{header}a,\",0,1\nb,\",0,1") == stray_quote(2)
+expect refusal("{noted_header}a,1,0,\",\nb,1,0,1,\"") == stray_quote(2)
+expect refusal("{noted_header}a,1,0,1,\"\nb,1,0,1,\"\nc,1,0,1,\"") == stray_quote(2)
+
+// Other faults are still reported from the top down.
+expect refusal("{header}a,1,2,1\nb,1,0,\"") == "line 2: there are more purchases than visitors"
