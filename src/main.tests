@@ -1219,3 +1219,56 @@ test "other quoted cells are read, and two small variants are left out" with sce
     expect run_command("--min-gain 0", input: rows) == CommandResult { stdout }
   })
 }
+
+test "a failed split withholds every first verdict, and says so" with scenarios {
+  rows = """
+    date,variant,visitors,purchases,split
+    2027-03-01,control,5000,250,1
+    2027-03-01,new,5000,120,1
+    2027-03-01,bold,5000,255,1
+    2027-03-02,control,5000,250,1
+    2027-03-02,new,4000,96,1
+    2027-03-02,bold,5000,248,1
+
+    """
+  stdout = """
+    Traffic split: FAILED, with an adjusted p below 0.001.
+    Visitors weren't divided as planned, so don't rely on the effects below.
+    Whole split: chi-square p <0.0001
+
+    Variant  Visitors  Purchases  Planned  Actual  Split test   Adjusted p
+    control     10000        500   33.33%  34.48%  approximate     <0.0001
+    new          9000        216   33.33%  31.03%  approximate     <0.0001
+    bold        10000        503   33.33%  34.48%  approximate     <0.0001
+    Total       29000       1219
+
+    Effects are in percentage points, against the first row.
+    Intervals: 95% confidence, corrected for 2 comparisons.
+    Look 2 of 14: corrected by a further factor of 26.
+    Smallest gain worth having: 0.
+
+    Variant   Rate  Effect    Low   High  Test               p  Adjusted p
+    control  5.00%
+    new      2.40%   -2.60  -3.51  -1.71  approximate  <0.0001     <0.0001
+    bold     5.03%   +0.03  -0.99  +1.05  approximate   0.9226      1.0000
+
+    Variant  Verdict    Why
+    new      undecided  the traffic split failed its check
+    bold     undecided  the traffic split failed its check
+
+    Date        Visitors  Split   Variant  Effect    Low   High  Adjusted p  Verdict
+    2027-03-01     15000  passed  new       -2.60  -3.89  -1.37     <0.0001  undecided
+    2027-03-01     15000  passed  bold      +0.10  -1.36  +1.56      1.0000  undecided
+    2027-03-02     29000  FAILED  new       -2.60  -3.51  -1.71     <0.0001  undecided
+    2027-03-02     29000  FAILED  bold      +0.03  -0.99  +1.05      1.0000  undecided
+
+    Variant  First verdict  Date  Look  Visitors
+    new      withheld
+    bold     withheld
+
+    """
+  with_tool(() => {
+    expect run_command("--min-gain 0 --looks 14 --first", input: rows)
+      == CommandResult { exit_code: 1, stdout }
+  })
+}
