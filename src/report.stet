@@ -338,6 +338,11 @@ fn first_verdict_rows(history: History) -> List<List<Text>> {
     }
   }
 
+  // **A row only says none if no look gave that page a verdict,** whatever became of the split.
+  claim every position in 0..newest.rows.size {
+    if result[position + 1].get(1) == "none" { has_no_verdict(history.looks, position) }
+  }
+
   latest = history.latest()
   is_withheld = not latest.has_split_passed()
   var rows: List<List<Text>> = [["Variant", "First verdict", "Date", "Look", "Visitors"]]
