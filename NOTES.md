@@ -1,9 +1,7 @@
 # Notes
 
 ## Open questions about the spec
-- Should `--first` show an earlier verdict when the latest look's split fails? Its ticket takes the
-  earliest look whose own report gave one, and doesn't mention the split. Rule 14 forbids that here,
-  and is kept, so every row says `none`.
+None.
 
 ## Rules that must always hold
 1. No page is called better or worse when either check of the split fails. A share that fails always
@@ -34,6 +32,7 @@
 18. Dates with no visitors at a file's end never bring a verdict.
 19. Setting small variants aside never passes a split: the shares' own tests are still of every
     variant, and of all the visitors.
+20. A first verdict of `none` means that no look gave that page a verdict.
 
 ## Other rules
 - The smallest gain is in percentage points of the purchase rate: 0.5 means from 3.0% to 3.5%.

@@ -138,8 +138,9 @@ variant but the control was first called better or worse. It's refused without `
 - A first verdict comes from the earliest look whose own report gave one, which may be the latest.
   Later purchases that weaken or reverse it don't replace it.
 - Date and Look are that look's, counting from 1. Visitors is everyone up to it, on all pages.
-- A variant with no first verdict to give shows `none`. **If the latest look's split fails, every
-  row says `none`,** since such a report calls no page better or worse anywhere.
+- `none` means that no look gave that variant a verdict.
+- **If the latest look's split fails, every row says `withheld`** and ends there, whether or not that
+  page had a verdict, since such a report calls no page better or worse anywhere.
 - The first six sections and the exit code are the same as without `--first`.
 
 ## The statistics
@@ -207,7 +208,7 @@ With `--looks` and `--first`:
 | A look's adjusted p is never lower, and its interval never narrower, than if it were corrected for the comparisons alone. | That a run without `--looks` gives those figures for the same totals is only tested. |
 | A look's split fails just when its totals fail, or a date so far fails alone at 0.001 / N. | The date that the report's first line names is only tested. |
 | Each row of the sixth section has its own look's Visitors, Split, interval, adjusted p and verdict. But if the latest look's split fails, every verdict there is undecided. | Its Date column is only tested. |
-| Each first verdict has the verdict, date, number and visitors of the earliest look that called that page better or worse. It's `none` just when no look did, or the latest look's split fails. | That a separate run on that date gave the same verdict is only tested. Rarely, that run was refused instead, since one page's totals then happened to be the sum of the others'. |
+| Each first verdict has the verdict, date, number and visitors of the earliest look that called that page better or worse. Every row says `withheld` just when the latest look's split fails. Otherwise it's `none` just when no look gave one. | That a separate run on that date gave the same verdict is only tested. Rarely, that run was refused instead, since one page's totals then happened to be the sum of the others'. |
 | The warning about running totals only adds to the end of the opening section. | Its words, and when it's given, are only tested. |
 | `--first` leaves the first six sections as they are. | That it leaves the exit code alone is only tested, except that a failed split never exits with 0. |
 

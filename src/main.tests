@@ -909,7 +909,7 @@ test "with --first, a failed split still exits with 1 and names no winner" with 
     2027-03-02,new,850,33,1
 
     """
-  seventh = "Variant  First verdict  Date  Look  Visitors\nnew      none\n"
+  seventh = "Variant  First verdict  Date  Look  Visitors\nnew      withheld\n"
   with_tool(() => {
     six_sections = run_command("--min-gain 0 --looks 7", input: rows).stdout
     expect run_command("--min-gain 0 --looks 7 --first", input: rows)

@@ -326,9 +326,9 @@ fn first_verdict_rows(history: History) -> List<List<Text>> {
   claim result.size == newest.rows.size + 1
   claim result[0] == ["Variant", "First verdict", "Date", "Look", "Visitors"]
 
-  // **If the latest split fails, no page has a first verdict.**
+  // **If the latest split fails, every row is withheld,** whether or not it had a verdict.
   claim if is_failed {
-    every position, row in newest.rows { result[position + 1] == [row.name, "none"] }
+    every position, row in newest.rows { result[position + 1] == [row.name, "withheld"] }
   }
 
   // **Otherwise it's the earliest that a look's own report gave,** and none is held back.
@@ -347,7 +347,9 @@ fn first_verdict_rows(history: History) -> List<List<Text>> {
   is_withheld = not latest.has_split_passed()
   var rows: List<List<Text>> = [["Variant", "First verdict", "Date", "Look", "Visitors"]]
   for position, row in latest.rows {
-    if not is_withheld and history.find_first_verdict(position) is some(at) {
+    if is_withheld {
+      rows.push([row.name, "withheld"])
+    } else if history.find_first_verdict(position) is some(at) {
       first = history.looks[at]
       rows.push([
         row.name,

@@ -247,8 +247,8 @@ test "a date that fails alone withholds an earlier first verdict for good" {
   ]
 
   expect first_verdicts(counts[..1]) == ["page {verdict} 2027-03-01 1 20000"]
-  expect first_verdicts(counts[..2]) == ["page none"]
-  expect first_verdicts(counts) == ["page none"]
+  expect first_verdicts(counts[..2]) == ["page withheld"]
+  expect first_verdicts(counts) == ["page withheld"]
 }
 
 test "totals that fail withhold it until they recover" {
@@ -258,7 +258,7 @@ test "totals that fail withhold it until they recover" {
     [sample(300, 4900), sample(150, 5100)],
   ]
 
-  expect first_verdicts(counts[..2]) == ["page none"]
+  expect first_verdicts(counts[..2]) == ["page withheld"]
   expect first_verdicts(counts) == ["page better 2027-03-01 1 10000"]
 }
 

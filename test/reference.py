@@ -236,12 +236,14 @@ def lowest_split_p(rows):
 def check_first(text, gain, confidence, planned, firsts):
     """`firsts` is what a team would have noted, had it read every day's report so far."""
     code, sections = run_program(text, gain, confidence, "--looks", str(planned))
-    given = firsts if code == 0 else {}
     seventh = ["Variant First verdict Date Look Visitors".split()]
-    seventh += [[name, *given.get(name, ["none"])] for name, *_ in sections[4][1:]]
+    for name, *_ in sections[4][1:]:
+        seventh.append([name, *(firsts.get(name, ["none"]) if code == 0 else ["withheld"])])
     run = run_program(text, gain, confidence, "--looks", str(planned), "--first")
     assert run == (code, [*sections, seventh]), text
-    first_outcomes.update(row[1] if given == firsts else "withheld" for row in seventh[1:])
+    first_outcomes.update(row[1] for row in seventh[1:])
+    if code != 0 and firsts:
+        first_outcomes.add("withheld a verdict")
 
 
 def look_like_running_totals(days):
@@ -314,7 +316,7 @@ def check_random_daily(experiments):
         outcomes |= check_daily(days, planned, rng.choice([0, 0.2, 2]), rng.choice([80, 95, 99]))
 
     assert outcomes == {"passed", "FAILED, with", "FAILED, on"}, outcomes
-    assert first_outcomes == {"better", "worse", "none", "withheld"}, first_outcomes
+    assert first_outcomes == {"better", "worse", "none", "withheld", "withheld a verdict"}, first_outcomes
     assert len(wordings) == 6, f"each reason should be given, but there were only {wordings}"
 
 
