@@ -1,7 +1,9 @@
 # Notes
 
 ## Open questions about the spec
-None.
+- The warning about running totals needs twice the earliest date's visitors "on all pages". That's
+  taken to mean all pages added together, as it does for a first verdict's Visitors, and not each
+  page. Is that what was meant?
 
 ## Rules that must always hold
 1. No page is called better or worse when either check of the split fails. A share that fails always
