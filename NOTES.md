@@ -32,8 +32,8 @@
 16. `--first` changes neither the first six sections nor the exit code.
 17. The warning about running totals changes no number, verdict or exit code.
 18. Dates with no visitors at a file's end never bring a verdict.
-19. Setting small variants aside never passes a split: the shares' own tests are still of every
-    variant, and of all the visitors.
+19. Setting small variants aside never passes a split that would otherwise fail. The shares' own
+    tests are of every variant, and of all the visitors.
 20. A first verdict of `none` means that no look gave that page a verdict.
 
 ## Other rules
