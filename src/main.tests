@@ -1272,3 +1272,291 @@ test "a failed split withholds every first verdict, and says so" with scenarios 
       == CommandResult { exit_code: 1, stdout }
   })
 }
+
+test "a spreadsheet's export is read from a file, at the confidence that's asked for"
+    with scenarios {
+  rows = [
+    "\u{feff}Split,Variant,Notes,Purchases,Visitors\r\n",
+    "1,Free shipping,new,1110, 30040\r\n",
+    "1,Control,,905,29950\r\n",
+    "1,\"Big button, red\",,921,30010\r\n",
+  ]
+
+  stdout = """
+    Traffic split: passed
+    Whole split: chi-square p 0.9324
+
+    Variant          Visitors  Purchases  Planned  Actual  Split test   Adjusted p
+    Control             29950        905   33.33%  33.28%  approximate      1.0000
+    Free shipping       30040       1110   33.33%  33.38%  approximate      1.0000
+    Big button, red     30010        921   33.33%  33.34%  approximate      1.0000
+    Total               90000       2936
+
+    Effects are in percentage points, against the first row.
+    Intervals: 99% confidence, corrected for 2 comparisons.
+    Smallest gain worth having: 0.5.
+
+    Variant           Rate  Effect    Low   High  Test               p  Adjusted p
+    Control          3.02%
+    Free shipping    3.70%   +0.67  +0.26  +1.09  approximate  <0.0001     <0.0001
+    Big button, red  3.07%   +0.05  -0.35  +0.44  approximate   0.7362      1.0000
+
+    Variant          Verdict    Why
+    Free shipping    undecided  it sells more, but perhaps not by enough
+    Big button, red  undecided  any gain is too small to be worth having
+
+    """
+  with_tool(() => {
+    write_file("export.csv", rows.join(""))
+    expect run_command("--min-gain 0.5 --confidence 99 export.csv") == CommandResult { stdout }
+  })
+}
+
+test "rare purchases are shown with more decimals" with scenarios {
+  rows = """
+    variant,visitors,purchases,split
+    control,2000400,310,1
+    new,1999700,424,1
+
+    """
+  stdout = """
+    Traffic split: passed
+
+    Variant  Visitors  Purchases  Planned  Actual  Split test   Adjusted p
+    control   2000400        310   50.00%  50.01%  approximate      0.7263
+    new       1999700        424   50.00%  49.99%  approximate      0.7263
+    Total     4000100        734
+
+    Effects are in percentage points, against the first row.
+    Intervals: 95% confidence, corrected for 1 comparison.
+    Smallest gain worth having: 0.
+
+    Variant     Rate   Effect      Low     High  Test               p  Adjusted p
+    control  0.0155%
+    new      0.0212%  +0.0057  +0.0031  +0.0084  approximate  <0.0001     <0.0001
+
+    Variant  Verdict  Why
+    new      better   it sells more, by enough to be worth having
+
+    """
+  with_tool(() => {
+    expect run_command("--min-gain 0", input: rows) == CommandResult { stdout }
+  })
+}
+
+test "a page that got no visitors fails the split, and has no rate or effect" with scenarios {
+  rows = """
+    variant,visitors,purchases,split
+    control,10040,301,1
+    new,9970,392,1
+    broken,0,0,1
+
+    """
+  stdout = """
+    Traffic split: FAILED, with an adjusted p below 0.001.
+    Visitors weren't divided as planned, so don't rely on the effects below.
+    Whole split: not tested, since some counts are small
+
+    Variant  Visitors  Purchases  Planned  Actual  Split test   Adjusted p
+    control     10040        301   33.33%  50.17%  approximate     <0.0001
+    new          9970        392   33.33%  49.83%  approximate     <0.0001
+    broken          0          0   33.33%   0.00%  exact           <0.0001
+    Total       20010        693
+
+    Effects are in percentage points, against the first row.
+    Intervals: 95% confidence, corrected for 2 comparisons.
+    Smallest gain worth having: 0.2.
+
+    Variant   Rate  Effect      Low     High  Test              p  Adjusted p
+    control  3.00%
+    new      3.93%   +0.93    +0.36    +1.52  approximate  0.0003      0.0006
+    broken       -       -  -100.00  +100.00  exact        1.0000      1.0000
+
+    Variant  Verdict    Why
+    new      undecided  the traffic split failed its check
+    broken   undecided  the traffic split failed its check
+
+    """
+  with_tool(() => {
+    expect run_command("--min-gain 0.2", input: rows) == CommandResult { exit_code: 1, stdout }
+  })
+}
+
+test "a look that failed between two that passed leaves the first verdict alone" with scenarios {
+  rows = """
+    date,variant,visitors,purchases,split
+    2027-03-01,control,5130,150,1
+    2027-03-01,new,4870,300,1
+    2027-03-02,control,5130,150,1
+    2027-03-02,new,4870,150,1
+    2027-03-03,control,4900,150,1
+    2027-03-03,new,5100,150,1
+
+    """
+  stdout = """
+    Traffic split: passed
+
+    Variant  Visitors  Purchases  Planned  Actual  Split test   Adjusted p
+    control     15160        450   50.00%  50.53%  approximate      0.0647
+    new         14840        600   50.00%  49.47%  approximate      0.0647
+    Total       30000       1050
+
+    Effects are in percentage points, against the first row.
+    Intervals: 95% confidence, corrected for 1 comparison.
+    Look 3 of 10: corrected by a further factor of 18.
+    Smallest gain worth having: 0.
+
+    Variant   Rate  Effect    Low   High  Test               p  Adjusted p
+    control  2.97%
+    new      4.04%   +1.07  +0.44  +1.72  approximate  <0.0001     <0.0001
+
+    Variant  Verdict  Why
+    new      better   it sells more, by enough to be worth having
+
+    Date        Visitors  Split   Variant  Effect    Low   High  Adjusted p  Verdict
+    2027-03-01     10000  passed  new       +3.24  +2.01  +4.52     <0.0001  better
+    2027-03-02     20000  FAILED  new       +1.70  +0.89  +2.52     <0.0001  undecided
+    2027-03-03     30000  passed  new       +1.07  +0.44  +1.72     <0.0001  better
+
+    Variant  First verdict  Date        Look  Visitors
+    new      better         2027-03-01     1     10000
+
+    """
+  with_tool(() => {
+    expect run_command("--min-gain 0 --looks 10 --first", input: rows) == CommandResult { stdout }
+  })
+}
+
+test "the warning follows all the lines about a failed split" with scenarios {
+  rows = """
+    date,variant,visitors,purchases,split
+    2027-03-01,control,5010,151,300
+    2027-03-01,a,4990,160,300
+    2027-03-01,b,5003,149,300
+    2027-03-01,staff,17,1,1
+    2027-03-02,control,10030,303,300
+    2027-03-02,a,9020,290,300
+    2027-03-02,b,10011,301,300
+    2027-03-02,staff,33,1,1
+    2027-03-03,control,15020,452,300
+    2027-03-03,a,13990,447,300
+    2027-03-03,b,15040,455,300
+    2027-03-03,staff,49,2,1
+
+    """
+  stdout = """
+    Traffic split: FAILED, with an adjusted p below 0.001.
+    Visitors weren't divided as planned, so don't rely on the effects below.
+    Whole split: chi-square p <0.0001, leaving out 1 variant with small counts
+    Warning: these look like running totals. Give only each date's new visitors.
+
+    Variant  Visitors  Purchases  Planned  Actual  Split test   Adjusted p
+    control     30060        906   33.30%  34.08%  approximate     <0.0001
+    a           28000        897   33.30%  31.74%  approximate     <0.0001
+    b           30054        905   33.30%  34.07%  approximate     <0.0001
+    staff          99          4    0.11%   0.11%  exact            1.0000
+    Total       88213       2712
+
+    Effects are in percentage points, against the first row.
+    Intervals: 95% confidence, corrected for 3 comparisons.
+    Look 3 of 7: corrected by a further factor of 12.
+    Smallest gain worth having: 0.
+
+    Variant   Rate  Effect    Low    High  Test              p  Adjusted p
+    control  3.01%
+    a        3.20%   +0.19  -0.27   +0.65  approximate  0.1882      1.0000
+    b        3.01%   -0.00  -0.45   +0.44  approximate  0.9844      1.0000
+    staff    4.04%   +1.03  -2.65  +11.57  exact        0.6996      1.0000
+
+    Variant  Verdict    Why
+    a        undecided  the traffic split failed its check
+    b        undecided  the traffic split failed its check
+    staff    undecided  the traffic split failed its check
+
+    Date        Visitors  Split   Variant  Effect    Low    High  Adjusted p  Verdict
+    2027-03-01     15020  passed  a         +0.19  -0.93   +1.32      1.0000  undecided
+    2027-03-01     15020  passed  b         -0.04  -1.14   +1.07      1.0000  undecided
+    2027-03-01     15020  passed  staff     +2.87  -3.47  +41.29      1.0000  undecided
+    2027-03-02     44114  FAILED  a         +0.19  -0.46   +0.85      1.0000  undecided
+    2027-03-02     44114  FAILED  b         -0.02  -0.65   +0.61      1.0000  undecided
+    2027-03-02     44114  FAILED  staff     +0.98  -3.07  +18.18      1.0000  undecided
+    2027-03-03     88213  FAILED  a         +0.19  -0.27   +0.65      1.0000  undecided
+    2027-03-03     88213  FAILED  b         -0.00  -0.45   +0.44      1.0000  undecided
+    2027-03-03     88213  FAILED  staff     +1.03  -2.65  +11.57      1.0000  undecided
+
+    """
+  with_tool(() => {
+    expect run_command("--min-gain 0 --looks 7", input: rows)
+      == CommandResult { exit_code: 1, stdout }
+  })
+}
+
+test "a single planned look has a factor of 1, and its split can just fail" with scenarios {
+  rows = """
+    date,variant,visitors,purchases,split
+    2027-03-01,control,5165,151,1
+    2027-03-01,new,4835,233,1
+
+    """
+  stdout = """
+    Traffic split: FAILED, with an adjusted p below 0.001.
+    Visitors weren't divided as planned, so don't rely on the effects below.
+
+    Variant  Visitors  Purchases  Planned  Actual  Split test   Adjusted p
+    control      5165        151   50.00%  51.65%  approximate     <0.0010
+    new          4835        233   50.00%  48.35%  approximate     <0.0010
+    Total       10000        384
+
+    Effects are in percentage points, against the first row.
+    Intervals: 95% confidence, corrected for 1 comparison.
+    Look 1 of 1: corrected by a further factor of 1.
+    Smallest gain worth having: 0.
+
+    Variant   Rate  Effect    Low   High  Test               p  Adjusted p
+    control  2.92%
+    new      4.82%   +1.90  +1.14  +2.67  approximate  <0.0001     <0.0001
+
+    Variant  Verdict    Why
+    new      undecided  the traffic split failed its check
+
+    Date        Visitors  Split   Variant  Effect    Low   High  Adjusted p  Verdict
+    2027-03-01     10000  FAILED  new       +1.90  +1.14  +2.67     <0.0001  undecided
+
+    """
+  with_tool(() => {
+    expect run_command("--min-gain 0 --looks 1", input: rows)
+      == CommandResult { exit_code: 1, stdout }
+  })
+}
+
+test "empty dates at the end are reported before a changed split or too many dates" with scenarios {
+  rows = """
+    date,variant,visitors,purchases,split
+    2027-03-01,control,5010,150,50
+    2027-03-01,new,4990,190,50
+    2027-03-02,control,4980,152,60
+    2027-03-02,new,5020,178,40
+    2027-03-03,control,0,0,
+    2027-03-03,new,0,0,
+
+    """
+  with_tool(() => {
+    expect run_command("--min-gain 0 --looks 2", input: rows)
+      == refused("there are no visitors from 2027-03-03 on, so leave those dates out")
+  })
+}
+
+test "daily rows without --looks are refused, and it's suggested" with scenarios {
+  rows = """
+    date,variant,visitors,purchases,split
+    2027-03-01,control,5010,150,50
+    2027-03-01,new,4990,190,50
+    2027-03-02,control,4980,152,50
+    2027-03-02,new,5020,178,50
+
+    """
+  with_tool(() => {
+    expect run_command("--min-gain 0", input: rows)
+      == refused("line 4: control is listed twice; to read one row for each date, use --looks")
+  })
+}
