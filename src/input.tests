@@ -340,3 +340,37 @@ expect refusal("{noted_header}a,1,0,1,\"\nb,1,0,1,\"\nc,1,0,1,\"") == stray_quot
 
 // Other faults are still reported from the top down.
 expect refusal("{header}a,1,2,1\nb,1,0,\"") == "line 2: there are more purchases than visitors"
+
+// Each file below has two faults, and the one that's reported is the earlier in its test.
+test "a file's faults are reported in a fixed order" {
+  expect refusal("{header}a,1,2,1", "c") == "line 2: there are more purchases than visitors"
+  expect refusal("{header}a,1,0,1\nb,1,0,1\nAll,2,0,2", "c").starts_with("--control is")
+  expect refusal("{header}a,1,0,\nb,1,0,1\nAll,2,0,2").starts_with("line 4: All is the sum")
+  expect refusal("{header}a,1,0,").starts_with("line 2: split must be")
+}
+
+test "a daily file's faults are reported in a fixed order" {
+  (next, total) = ("2027-03-02", "2027-03-01,All,100,12,2\n")
+  too_many = "{next},a,{Int.max_value()},0,1\n"
+  changed = "{next},a,1,0,2\n"
+  expect daily_refusal("soon,,1,0,1") == "line 2: the variant has no name"
+  expect daily_refusal("soon,a,x,0,1").starts_with("line 2: date must be")
+  expect daily_refusal("2027-03-01,a,x,0,1", "c").starts_with("line 2: visitors must be")
+  expect daily_refusal("", "c").starts_with("an experiment needs a control")
+  expect daily_refusal("{first_day}{next},c,1,0,1", "c").starts_with("--control is")
+  expect daily_refusal("{first_day}{too_many}{next},c,1,0,1").starts_with("line 5: c has no row")
+  expect daily_refusal("{first_day}{too_many}2027-03-03,a,0,0,1").starts_with("the visitors add up")
+  expect daily_refusal("{first_day}{total}{next},a,0,0,1").starts_with("line 4: All is the sum")
+  expect daily_refusal("2027-03-01,a,1,0,\n{next},a,0,0,1") == empty_from(2)
+  expect daily_refusal("{changed}2027-03-01,a,1,0,1\n2027-03-01,b,1,0,")
+    .starts_with("line 4: split must be")
+  expect daily_refusal("{first_day}{changed}2027-03-03,a,1,0,1").starts_with("line 4: the split of")
+  expect daily_refusal("2027-03-01,a,1,0,1\n{next},a,1,0,1\n2027-03-03,a,1,0,1")
+    .starts_with("there are 3 dates")
+}
+
+test "of two bad splits the upper is reported, but on the earliest date the control's is" {
+  expect refusal("{header}a,1,0,\ncontrol,1,0,").starts_with("line 2: split must be")
+  expect daily_refusal("2027-03-01,a,1,0,\n2027-03-01,control,1,0,")
+    .starts_with("line 3: split must be")
+}
