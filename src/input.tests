@@ -1,4 +1,6 @@
 import tasks
+import unicode
+import ./experiment { Sample, Variant }
 import ./helpers { march }
 
 const header = "variant,visitors,purchases,split\n"

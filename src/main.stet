@@ -6,6 +6,7 @@ import io
 import system
 import ./history { History }
 import ./input
+import ./input/sheet { Invalid }
 import ./look { Looks }
 import ./readout { Confidence, Criteria, Points, Readout, is_failed_split }
 import ./report
@@ -36,11 +37,9 @@ table Exit     | code: u8 {
 }
 
 fn read_text(file: cli.FileOrDash?) -> Text {
-  bytes = io.reader_or_stdin(file?.path()).read_all() catch e {
-    fail input.Invalid { message: "{e}" }
-  }
+  bytes = io.reader_or_stdin(file?.path()).read_all() catch e { fail Invalid { message: "{e}" } }
 
-  bytes.utf8() else fail input.Invalid { message: "the input isn't UTF-8 text" }
+  bytes.utf8() else fail Invalid { message: "the input isn't UTF-8 text" }
 }
 
 data Outcome { report: Text, has_split_passed: Bool }
