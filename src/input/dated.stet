@@ -3,9 +3,9 @@ import ../daily { Day, Entry, is_day_of }
 import ../experiment { Problem, Variant, name_key }
 import ../look { Looks }
 import ./lineup { find_control, is_total, move_to_front, refuse_total, to_variants, weight_of }
-import ./sheet { Invalid, Row, invalid_row }
+import ./sheet { DatedRow, Invalid, Row, invalid_row }
 
-pub fn to_days(rows: [Row], planned: Looks, chosen: Text?) -> List<Day> {
+pub fn to_days(rows: [DatedRow], planned: Looks, chosen: Text?) -> List<Day> {
   claim if succeeds { result.size <= planned }
   claim if succeeds {
     result.last() is some(latest) and latest.alone.total.visitors > 0
@@ -31,8 +31,8 @@ pub fn to_days(rows: [Row], planned: Looks, chosen: Text?) -> List<Day> {
     every day in result { name_key(day.so_far.variants[0].name) == name_key(name) }
   }
 
-  earliest = rows.filter_map(row => row.date).min() else fail Problem.too_few_variants
-  var first_rows = rows.filter(row => row.date == earliest)
+  earliest = rows.map(dated => dated.date).min() else fail Problem.too_few_variants
+  var first_rows = rows.filter(dated => dated.date == earliest).map(dated => dated.row)
   move_to_front(edit first_rows, find_control(first_rows, chosen))
   entries = to_entries(rows, first_rows)
   refuse_total(with_totals(first_rows, entries), chosen)
@@ -43,7 +43,7 @@ pub fn to_days(rows: [Row], planned: Looks, chosen: Text?) -> List<Day> {
   }
 
   plan = to_variants(first_rows)
-  for at, row in rows { refuse_changed_split(row, plan[entries[at].variant]) }
+  for at, dated in rows { refuse_changed_split(dated.row, plan[entries[at].variant]) }
 
   dates = daily.dates_of(entries)
   if dates.size > planned {
@@ -53,14 +53,14 @@ pub fn to_days(rows: [Row], planned: Looks, chosen: Text?) -> List<Day> {
   dates.map(date => Day.new(date, plan, entries))
 }
 
-fn to_entries(rows: [Row], first_rows: [Row]) -> List<Entry> {
+fn to_entries(rows: [DatedRow], first_rows: [Row]) -> List<Entry> {
   // **Every row counts,** on its own date and for the variant that it names.
   claim if succeeds {
     result.size == rows.size and every at, entry in result {
       rows[at].date == entry.date
-        and rows[at].sample == entry.sample
+        and rows[at].row.sample == entry.sample
         and entry.variant < first_rows.size
-        and name_key(rows[at].name) == name_key(first_rows[entry.variant].name)
+        and name_key(rows[at].row.name) == name_key(first_rows[entry.variant].name)
     }
   }
 
@@ -73,10 +73,11 @@ fn to_entries(rows: [Row], first_rows: [Row]) -> List<Entry> {
     positions[name_key(row.name)] = at
   }
 
-  rows.map(row => {
+  rows.map(dated => {
+    row = dated.row
     variant = positions.get(name_key(row.name))
       else fail invalid_row(row.line, "{row.name} has no row on the earliest date")
-    Entry { date: row.date else panic("daily rows have dates"), variant, sample: row.sample }
+    Entry { date: dated.date, variant, sample: row.sample }
   })
 }
 

@@ -10,22 +10,51 @@ const columns: List<Text> = ["variant", "visitors", "purchases", "split"]
 
 type Split = Decimal(9)
 
-// A split that can't be read is none. It's only refused once the row is known not to be a total,
-// whose split is often blank. Dates are only read with --looks.
-pub data Row { line: Int, date: Date?, name: Name, sample: Sample, weight: Weight? }
+// A split that can't be read is none. It's only refused once the row is known not to be a total
+// row, whose split is often blank.
+pub data Row { line: Int, name: Name, sample: Sample, weight: Weight? }
 
-pub fn read_table(text: Str, is_daily: Bool) -> List<Row> {
-  claim if succeeds { last read_rows returned rows and result == rows }
+// A row of a daily export.
+pub data DatedRow { date: Date, row: Row }
 
-  // Any other fault in the CSV is met again below, in its turn among the rows' faults.
+// Reads one row for each variant. The cells of any date column are ignored.
+pub fn read_rows(text: Str) -> List<Row> {
+  claim if succeeds { last collect_rows returned rows and result == rows }
+
+  {
+    var reader = open(text, columns)
+    collect_rows(edit reader)
+  } catch csv.ParseError(e) {
+    fail Invalid { message: "{e}" }
+  }
+}
+
+// Reads up to one row for each variant and date.
+pub fn read_dated_rows(text: Str) -> List<DatedRow> {
+  claim if succeeds { last collect_dated_rows returned rows and result == rows }
+
+  {
+    var reader = open(text, columns + ["date"])
+    collect_dated_rows(edit reader)
+  } catch csv.ParseError(e) {
+    fail Invalid { message: "{e}" }
+  }
+}
+
+// Returns a reader that's just past a header with each of the `needed` columns.
+fn open(text: Str, needed: [Text]) -> csv.Reader {
+  // Any other fault in the CSV is met again later, in its turn among the rows' faults.
   refuse_swallowed_row(text) catch csv.ParseError(_) {}
 
   var reader = csv.named_reader(text, ',')
   reader.rename_columns(name => name.trim().lower_ascii())
-  for column in columns { check_has_column(reader, column) }
-  if is_daily { check_has_column(reader, "date") }
+  for column in needed {
+    if not reader.names.has(column) {
+      fail Invalid { message: "the header has no column named {column}" }
+    }
+  }
 
-  read_rows(edit reader, is_daily)
+  reader
 }
 
 // To CSV, two stray quotes and all the rows between them are one cell. This has its own reader, to
@@ -49,13 +78,7 @@ fn could_hold_row(content: Str) -> Bool {
   (content.has('\n') or content.has('\r')) and content.count(",") >= 3
 }
 
-fn check_has_column(reader: csv.Reader, column: Str) {
-  if not reader.names.has(column) {
-    fail Invalid { message: "the header has no column named {column}" }
-  }
-}
-
-fn read_rows(edit reader: csv.Reader, is_daily: Bool) -> List<Row> {
+fn collect_rows(edit reader: csv.Reader) -> List<Row> {
   // **Every row counts.** It reads to the end, and keeps each row, in order.
   claim if succeeds {
     (last csv.Reader.next returned false)
@@ -63,15 +86,21 @@ fn read_rows(edit reader: csv.Reader, is_daily: Bool) -> List<Row> {
       and read_row.calls.map(call => call.result) == result.map(row => some(row))
   }
 
-  var rows = List<Row>(), seen = Set<(Date?, Text)>()
+  var rows = List<Row>(), seen = Set<Text>()
   while reader.next() {
     // The prover can find these by itself, but only by a long search.
     invariant csv.Reader.next.calls.size == rows.size
     invariant read_row.calls.map(call => call.result) == rows.map(row => some(row))
 
-    row = read_row(reader, is_daily)
-    if not seen.add((row.date, name_key(row.name))) {
-      fail repeated_row(row, has_dates: reader.names.has("date"))
+    row = read_row(reader)
+    if not seen.add(name_key(row.name)) {
+      hint = if reader.names.has("date") {
+        "; to read one row for each date, use --looks"
+      } else {
+        ""
+      }
+
+      fail invalid_row(row.line, "{row.name} is listed twice{hint}")
     }
 
     rows.push(row)
@@ -80,53 +109,84 @@ fn read_rows(edit reader: csv.Reader, is_daily: Bool) -> List<Row> {
   rows
 }
 
-fn repeated_row(row: Row, has_dates: Bool) -> Invalid {
-  detail: Text = match row.date {
-    some(date) => " on {date}"
-    none if has_dates => "; to read one row for each date, use --looks"
-    none => ""
+fn collect_dated_rows(edit reader: csv.Reader) -> List<DatedRow> {
+  // **Every row counts** here too.
+  claim if succeeds {
+    (last csv.Reader.next returned false)
+      and csv.Reader.next.calls.size == result.size + 1
+      and read_dated_row.calls.map(call => call.result) == result.map(dated => some(dated))
   }
 
-  invalid_row(row.line, "{row.name} is listed twice{detail}")
+  var rows = List<DatedRow>(), seen = Set<(Date, Text)>()
+  while reader.next() {
+    // These save the same search.
+    invariant csv.Reader.next.calls.size == rows.size
+    invariant read_dated_row.calls.map(call => call.result) == rows.map(dated => some(dated))
+
+    dated = read_dated_row(reader)
+    if not seen.add((dated.date, name_key(dated.row.name))) {
+      fail invalid_row(dated.row.line, "{dated.row.name} is listed twice on {dated.date}")
+    }
+
+    rows.push(dated)
+  }
+
+  rows
 }
 
-fn read_row(row: csv.Reader, is_daily: Bool) -> Row {
+fn read_row(reader: csv.Reader) -> Row {
   // **The name and each count are the ones in their own columns.**
   claim if succeeds {
-    cell(row, "variant") == result.name
-      and cell(row, "visitors").to_int() == result.sample.visitors
-      and cell(row, "purchases").to_int() == result.sample.purchases
+    cell(reader, "variant") == result.name
+      and cell(reader, "visitors").to_int() == result.sample.visitors
+      and cell(reader, "purchases").to_int() == result.sample.purchases
   }
 
-  claim if succeeds and is_daily { result.date == Date.parse(cell(row, "date")) }
+  read_numbers_for(reader, read_name(reader))
+}
 
-  name = read_name(row)
-  date = if is_daily { some(read_date(row)) } else { none }
-  visitors = read_count(row, "visitors")
-  purchases = read_count(row, "purchases")
+fn read_dated_row(reader: csv.Reader) -> DatedRow {
+  // **So is the date.**
+  claim if succeeds {
+    cell(reader, "variant") == result.row.name
+      and Date.parse(cell(reader, "date")) == result.date
+      and cell(reader, "visitors").to_int() == result.row.sample.visitors
+      and cell(reader, "purchases").to_int() == result.row.sample.purchases
+  }
+
+  // A bad date is reported after a bad name, and before a bad count.
+  name = read_name(reader)
+  date = read_date(reader)
+  DatedRow { date, row: read_numbers_for(reader, name) }
+}
+
+fn read_numbers_for(reader: csv.Reader, take name: Name) -> Row {
+  visitors = read_count(reader, "visitors")
+  purchases = read_count(reader, "purchases")
   if purchases > visitors {
-    fail invalid_row(row.line, "there are more purchases than visitors")
+    fail invalid_row(reader.line, "there are more purchases than visitors")
   }
 
-  weight = parse_weight(cell(row, "split"))
-  Row { line: row.line, date, name, sample: Sample { visitors, purchases }, weight }
+  weight = parse_weight(cell(reader, "split"))
+  Row { line: reader.line, name, sample: Sample { visitors, purchases }, weight }
 }
 
-fn read_name(row: csv.Reader) -> Name {
-  name = cell(row, "variant")
-  if name_key(name).is_empty() { fail invalid_row(row.line, "the variant has no name") }
+fn read_name(reader: csv.Reader) -> Name {
+  name = cell(reader, "variant")
+  if name_key(name).is_empty() { fail invalid_row(reader.line, "the variant has no name") }
 
-  Name.of(name) else fail invalid_row(row.line, "{name} is a name for a sum, so leave that row out")
+  Name.of(name)
+    else fail invalid_row(reader.line, "{name} is a name for a sum, so leave that row out")
 }
 
-fn read_date(row: csv.Reader) -> Date {
-  Date.parse(cell(row, "date"))
-    else fail invalid_row(row.line, "date must be a real date, written as YYYY-MM-DD")
+fn read_date(reader: csv.Reader) -> Date {
+  Date.parse(cell(reader, "date"))
+    else fail invalid_row(reader.line, "date must be a real date, written as YYYY-MM-DD")
 }
 
-fn read_count(row: csv.Reader, column: Str) -> Count {
-  if cell(row, column).to_int() is some(count) and count >= 0 { return count }
-  fail invalid_row(row.line, "{column} must be a whole number from 0 to {Int.max_value()}")
+fn read_count(reader: csv.Reader, column: Str) -> Count {
+  if cell(reader, column).to_int() is some(count) and count >= 0 { return count }
+  fail invalid_row(reader.line, "{column} must be a whole number from 0 to {Int.max_value()}")
 }
 
 fn parse_weight(text: Str) -> Weight? {
@@ -134,8 +194,8 @@ fn parse_weight(text: Str) -> Weight? {
   Weight.of(split.units)
 }
 
-fn cell(row: csv.Reader, column: Str) -> Str {
-  unicode.trim(row.get(column) else panic("the header was checked for each column"))
+fn cell(reader: csv.Reader, column: Str) -> Str {
+  unicode.trim(reader.get(column) else panic("the header was checked for each column"))
 }
 
 pub fn invalid_row(line: Int, reason: Str) -> Invalid {
