@@ -2,37 +2,38 @@
 import ./daily { Day }
 import ./experiment { Experiment, Problem, name_key }
 import ./input/dated { to_days }
-import ./input/lineup { find_control, is_total, move_to_front, refuse_total, to_variants }
+import ./input/lineup {
+  is_total, refuse_bad_split, refuse_total_row, to_variants, with_control_first,
+}
 import ./input/sheet { Invalid, read_dated_rows, read_rows }
 import ./look { Looks }
 
 // `chosen` is the name of the control, if the user gave one.
 pub fn parse(text: Str, chosen: Text? = none) -> Experiment {
-  // **Exact totals.** Moving the control loses no row and repeats none.
+  // **Exact totals.** There's a variant for each row, in the order that puts the control first.
   claim if succeeds {
     last read_rows(text) returned rows
-      and (last to_variants(rows) returned listed and is_permutation(result.variants, listed))
+      and last with_control_first(rows, chosen) returned ordered
+      and (last to_variants(ordered) returned variants and result.variants == variants)
       and result.total.visitors == rows.sum(row => row.sample.visitors)
   }
 
-  // **No total is read as a page.**
+  // **No total row is read as a page.**
   claim if succeeds {
     last read_rows(text) returned rows and every row in rows { not is_total(row, rows, chosen) }
   }
 
-  // **The control is the one that was asked for,** and the rest keep their order.
+  // **The control is the one that was asked for.**
   claim if succeeds and chosen is some(name) { name_key(result.variants[0].name) == name_key(name) }
-  claim if succeeds {
-    last to_variants returned listed
-      and (last find_control returned at
-        and result.variants == [listed[at]] + listed[..at] + listed[at + 1..])
-  }
 
+  // Each step can refuse the file, so their order decides which fault is reported.
   rows = read_rows(text)
-  control_at = find_control(rows, chosen)
-  refuse_total(rows, chosen)
-  var variants = to_variants(rows)
-  move_to_front(edit variants, control_at)
+  ordered = with_control_first(rows, chosen)
+  refuse_total_row(rows, chosen)
+  refuse_bad_split(rows)  // This goes by the file's order, and the next step by the report's.
+  variants = to_variants(ordered)
+  prove ordered.sum(row => row.sample.visitors) == rows.sum(row => row.sample.visitors)
+  prove variants.sum(variant => variant.sample.visitors) == ordered.sum(row => row.sample.visitors)
   Experiment.new(variants) catch e { fail Invalid { message: e.message } }
 }
 

@@ -1,8 +1,9 @@
 // Assembles the rows of a daily export into days.
+import time { Date }
 import ../daily { Day, Entry, is_day_of }
 import ../experiment { Problem, Variant, name_key }
 import ../look { Looks }
-import ./lineup { find_control, is_total, move_to_front, refuse_total, to_variants, weight_of }
+import ./lineup { is_total, refuse_total_row, to_variants, weight_of, with_control_first }
 import ./sheet { DatedRow, Invalid, Row, invalid_row }
 
 pub fn to_days(rows: [DatedRow], planned: Looks, chosen: Text?) -> List<Day> {
@@ -19,7 +20,7 @@ pub fn to_days(rows: [DatedRow], planned: Looks, chosen: Text?) -> List<Day> {
       and every day in result { is_day_of(day, variants, counted) }
   }
 
-  // **No total is read as a page,** going by the whole file.
+  // **No total row is read as a page,** going by the whole file.
   claim if succeeds {
     last to_entries(rows, firsts) returned counted
       and last with_totals(firsts, counted) returned totals
@@ -31,26 +32,22 @@ pub fn to_days(rows: [DatedRow], planned: Looks, chosen: Text?) -> List<Day> {
     every day in result { name_key(day.so_far.variants[0].name) == name_key(name) }
   }
 
-  earliest = rows.map(dated => dated.date).min() else fail Problem.too_few_variants
-  var first_rows = rows.filter(dated => dated.date == earliest).map(dated => dated.row)
-  move_to_front(edit first_rows, find_control(first_rows, chosen))
+  // Each step can refuse the file, so their order decides which fault is reported. An empty end
+  // comes before the splits and the number of dates, since a prepared sheet may have all three.
+  first_rows = with_control_first(earliest_rows(rows), chosen)
   entries = to_entries(rows, first_rows)
-  refuse_total(with_totals(first_rows, entries), chosen)
-
-  // This comes first, since a prepared sheet may also have blank splits or too many dates.
-  if daily.start_of_empty_end(entries) is some(date) {
-    fail Invalid { message: "there are no visitors from {date} on, so leave those dates out" }
-  }
-
+  refuse_total_row(with_totals(first_rows, entries), chosen)
+  refuse_empty_end(entries)
   plan = to_variants(first_rows)
   for at, dated in rows { refuse_changed_split(dated.row, plan[entries[at].variant]) }
-
   dates = daily.dates_of(entries)
-  if dates.size > planned {
-    fail Invalid { message: "there are {dates.size} dates, but --looks planned only {planned}" }
-  }
-
+  refuse_unplanned_dates(dates, planned)
   dates.map(date => Day.new(date, plan, entries))
+}
+
+fn earliest_rows(rows: [DatedRow]) -> List<Row> {
+  earliest = rows.map(dated => dated.date).min() else fail Problem.too_few_variants
+  rows.filter(dated => dated.date == earliest).map(dated => dated.row)
 }
 
 fn to_entries(rows: [DatedRow], first_rows: [Row]) -> List<Entry> {
@@ -93,11 +90,23 @@ fn with_totals(first_rows: [Row], entries: [Entry]) -> List<Row> {
   List.filled_by(first_rows.size, at => Row { ..first_rows[at], sample: totals[at] })
 }
 
+fn refuse_empty_end(entries: [Entry]) {
+  if daily.start_of_empty_end(entries) is some(date) {
+    fail Invalid { message: "there are no visitors from {date} on, so leave those dates out" }
+  }
+}
+
 fn refuse_changed_split(row: Row, planned: Variant) {
   if weight_of(row) != planned.weight {
     fail invalid_row(
       row.line,
       "the split of {row.name} has changed since the earliest date, and pooling would mislead",
     )
+  }
+}
+
+fn refuse_unplanned_dates(dates: [Date], planned: Looks) {
+  if dates.size > planned {
+    fail Invalid { message: "there are {dates.size} dates, but --looks planned only {planned}" }
   }
 }

@@ -2,15 +2,30 @@
 import ../experiment { Variant, Weight, name_key }
 import ./sheet { Invalid, Row, invalid_row }
 
-pub fn move_to_front<T>(edit items: List<T>, at: Size) {
-  if at > 0 {
-    item = items.remove(at)
-    items.insert(0, item)
+// `chosen` is the name of the control, if the user gave one.
+pub fn with_control_first(rows: [Row], chosen: Text?) -> List<Row> {
+  // **No row is lost or repeated.**
+  claim if succeeds { is_permutation(result, rows) }
+
+  // **The control is the one that was asked for,** and the rest keep their order.
+  claim if succeeds and chosen is some(name) { name_key(result[0].name) == name_key(name) }
+  claim if succeeds and rows.size > 0 {
+    last find_control(rows, chosen) returned at
+      and result == [rows[at]] + rows[..at] + rows[at + 1..]
   }
+
+  at = find_control(rows, chosen)
+  var ordered = copy rows
+  if at > 0 {
+    control = ordered.remove(at)
+    ordered.insert(0, control)
+  }
+
+  ordered
 }
 
 // Exports are often sorted by name, and comparing with the wrong row would reverse the verdicts.
-pub fn find_control(rows: [Row], chosen: Text?) -> Size {
+fn find_control(rows: [Row], chosen: Text?) -> Size {
   name = chosen else return find_named(rows, "control") else 0
   find_named(rows, name)
     else fail Invalid { message: "--control is \"{name}\", but no variant has that name" }
@@ -31,10 +46,10 @@ pub spec fn is_total(row: Row, rows: [Row], chosen: Text?) -> Bool {
     and not (chosen is some(name) and name_key(row.name) == name_key(name))
 }
 
-pub fn refuse_total(rows: [Row], chosen: Text?) {
+pub fn refuse_total_row(rows: [Row], chosen: Text?) {
   claim fails == any row in rows { is_total(row, rows, chosen) }
 
-  // It takes a total and two pages, since two pages alone may just have tied.
+  // It takes a total row and two pages, since two pages alone may just have tied.
   if rows.count(row => row.sample.visitors > 0) < 3 { return }
 
   visitors = rows.sum(row => i128(row.sample.visitors))
@@ -61,6 +76,10 @@ pub fn to_variants(rows: [Row]) -> List<Variant> {
   }
 
   rows.map(row => Variant { name: row.name, sample: row.sample, weight: weight_of(row) })
+}
+
+pub fn refuse_bad_split(rows: [Row]) {
+  for row in rows { _ = weight_of(row) }
 }
 
 pub fn weight_of(row: Row) -> Weight {
