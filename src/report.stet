@@ -1,13 +1,14 @@
 // Lays out a readout for people to read. Names only appear in tables, which make them safe to
 // print.
 import unicode { Align }
-import ./comparison { Comparison, Interval, outsells }
+import ./comparison { Comparison, outsells }
 import ./daily { look_like_running_totals }
-import ./experiment { Experiment, Sample }
+import ./experiment { Experiment }
 import ./history { History }
 import ./look { Look, factor }
-import ./probability { Probability }
 import ./readout { Finding, Readout, is_failed_split }
+import ./report/decimals { decimal_places }
+import ./report/numbers { effect_text, p_text, percent, points, rate_text, split_p_text }
 import ./split { SplitCheck, has_failed, has_failed_share, is_check_of }
 
 const traffic_columns: List<Align> = [:left, :right, :right, :right, :right, :left, :right]
@@ -420,62 +421,4 @@ table reason(finding: Finding) -> Str {
   :too_little_gain => "any gain is too small to be worth having"
   :inconclusive    => "the counts allow both a loss and a worthwhile gain"
   :split_failed    => "the traffic split failed its check"
-}
-
-// A float has no more decimals than this to show of 100%.
-type Places = Int where 2 <= it <= 13
-
-// Enough to show two digits of the narrowest interval's width, so that rare purchases don't read
-// as zero, and enough that the printed intervals give the same findings as the real ones.
-fn decimal_places(results: Readout) -> Places {
-  var places: Places = 2
-  for row in results.rows {
-    width = 100.0 * (row.comparison.interval.high - row.comparison.interval.low)
-    while places < 13 and width * F64(10).powi(places) < 10.0 { places += 1 }
-  }
-
-  while places < 13 and not shows_findings(results, places) { places += 1 }
-
-  places
-}
-
-fn shows_findings(results: Readout, places: Places) -> Bool {
-  is_split_sound = results.has_split_passed()
-  results.rows.all(row => {
-    real = row.comparison.interval
-    shown = Interval { low: as_printed(real.low, places), high: as_printed(real.high, places) }
-    readout.judge(is_split_sound, shown, results.criteria.min_gain) == row.finding
-  })
-}
-
-fn as_printed(effect: F64, places: Places) -> F64 {
-  points(effect, places).to_float() else panic("an interval's ends are finite")
-}
-
-fn effect_text(evidence: Comparison, places: Places) -> Text {
-  effect = comparison.observed_effect(evidence.control, evidence.variant) else return "-"
-  points(effect, places)
-}
-
-fn points(effect: F64, places: Places) -> Text {
-  sign = if effect < 0.0 { "-" } else if effect > 0.0 { "+" } else { "" }
-  "{sign}{(100.0 * effect.abs()).to_fixed(places)}"
-}
-
-fn p_text(p: Probability) -> Text {
-  if p < 0.0001 { "<0.0001" } else { p.to_fixed(4) }
-}
-
-// A p that fails the split isn't rounded up to one that would pass.
-fn split_p_text(p: Probability) -> Text {
-  text = p_text(p)
-  if p < split.alarm_level and text == p_text(split.alarm_level) { "<{text}" } else { text }
-}
-
-fn rate_text(sample: Sample, places: Places) -> Text {
-  percent(sample.purchases, sample.visitors, places)
-}
-
-fn percent(part: Int, whole: Int, places: Places) -> Text {
-  if whole == 0 { "-" } else { "{(100.0 * F64(part) / F64(whole)).to_fixed(places)}%" }
 }

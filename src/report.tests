@@ -1,5 +1,5 @@
 import random
-import ./experiment { Variant, Weight }
+import ./experiment { Sample, Variant, Weight }
 import ./helpers { days_of, march, sample, variant }
 import ./look { Looks }
 import ./readout { Confidence, Criteria, Points }
@@ -69,24 +69,6 @@ test "the criteria are printed as they were given" {
   lines = lines_for(six_pages(100), 1e-7, confidence)
   expect lines.has("Intervals: {percent}% confidence, corrected for 5 comparisons.")
   expect lines.has("Smallest gain worth having: 0.0000001.")
-}
-
-// The claims take these two on trust.
-test points {
-  0.01234, 2  => "+1.23"
-  -0.01236, 2 => "-1.24"
-  1e-9, 2     => "+0.00"
-  -1e-9, 2    => "-0.00"
-  0.0, 2      => "0.00"
-  -1e-9, 8    => "-0.00000010"
-}
-
-test p_text {
-  0.0       => "<0.0001"
-  0.0000999 => "<0.0001"
-  0.0001    => "0.0001"
-  0.04996   => "0.0500"
-  1.0       => "1.0000"
 }
 
 test "an interval that just clears the gain is shown to clear it" {
