@@ -134,24 +134,25 @@ pub fn Readout.new(experiment: Experiment, criteria: Criteria, look: Look? = non
   control = experiment.variants[0]
   others = experiment.variants[1..]
   correction = Correction.new((100.0 - criteria.confidence) / 100.0, others.size, factor_of(look))
+  min_gain = criteria.min_gain / 100.0
   var rows = List<Row>()
   for variant in others {
     invariant every row in rows { identical(row.comparison.correction, correction) }
 
     evidence = Comparison.new(control.sample, variant.sample, correction)
-    finding = judge(is_split_sound, evidence.interval, criteria.min_gain / 100.0)
+    finding = judge(is_split_sound, evidence.interval.low, evidence.interval.high, min_gain)
     rows.push(Row { name: variant.name, comparison: evidence, finding })
   }
 
   Readout { experiment, criteria, look, split: check, rows }
 }
 
-// The interval and the gain have to be in the same unit.
-pub fn judge(is_split_sound: Bool, interval: Interval, min_gain: F64) -> Finding {
+// `low` and `high` are an interval's ends. They can be in any unit, if `min_gain` is in it too.
+pub fn judge(is_split_sound: Bool, low: F64, high: F64, min_gain: F64) -> Finding {
   if not is_split_sound { return :split_failed }
 
-  if interval.low > min_gain { return :worthwhile_gain }
-  if interval.high < 0.0 { return :loss }
-  if interval.high < min_gain { return :too_little_gain }
-  if interval.low > 0.0 { :uncertain_gain } else { :inconclusive }
+  if low > min_gain { return :worthwhile_gain }
+  if high < 0.0 { return :loss }
+  if high < min_gain { return :too_little_gain }
+  if low > 0.0 { :uncertain_gain } else { :inconclusive }
 }

@@ -1,5 +1,4 @@
 // Chooses how many decimals a readout's rates and effects are printed with.
-import ../comparison { Interval }
 import ../readout { Readout }
 import ./numbers { Places, points }
 
@@ -17,15 +16,17 @@ pub fn decimal_places(results: Readout) -> Places {
   places
 }
 
+// It judges as a reader would, by the printed ends and the gain, which are all in percentage
+// points.
 fn shows_findings(results: Readout, places: Places) -> Bool {
   is_split_sound = results.has_split_passed()
   results.rows.all(row => {
-    real = row.comparison.interval
-    shown = Interval { low: as_printed(real.low, places), high: as_printed(real.high, places) }
-    readout.judge(is_split_sound, shown, results.criteria.min_gain) == row.finding
+    low = printed_points(row.comparison.interval.low, places)
+    high = printed_points(row.comparison.interval.high, places)
+    readout.judge(is_split_sound, low, high, results.criteria.min_gain) == row.finding
   })
 }
 
-fn as_printed(effect: F64, places: Places) -> F64 {
+fn printed_points(effect: F64, places: Places) -> F64 {
   points(effect, places).to_float() else panic("an interval's ends are finite")
 }
