@@ -1,6 +1,4 @@
-// Lays out a readout for people to read. Names only appear in tables, which make them safe to
-// print.
-import unicode { Align }
+// Lays out a readout for people to read.
 import ./comparison { Comparison, outsells }
 import ./daily { look_like_running_totals }
 import ./experiment { Experiment }
@@ -8,46 +6,24 @@ import ./history { History }
 import ./look { Look, factor }
 import ./readout { Finding, Readout, is_failed_split }
 import ./report/decimals { decimal_places }
+import ./report/layout { Table, left, right }
 import ./report/numbers { effect_text, p_text, percent, points, rate_text, split_p_text }
 import ./split { SplitCheck, has_failed, has_failed_share, is_check_of }
 
-const traffic_columns: List<Align> = [:left, :right, :right, :right, :right, :left, :right]
-const effect_columns: List<Align> = [:left, :right, :right, :right, :right, :left, :right, :right]
-
-const history_columns: List<Align> = [
-  :left,
-  :right,
-  :left,
-  :left,
-  :right,
-  :right,
-  :right,
-  :right,
-  :left,
-]
-
-const first_verdict_columns: List<Align> = [:left, :left, :left, :right, :right]
-
 pub fn render_with_first_verdicts(history: History) -> Text {
   // **The first six sections don't change.**
-  claim result
-    == render_history(history)
-      + "\n"
-      + unicode.format_table(first_verdict_rows(history), first_verdict_columns)
+  claim result == render_history(history) + "\n" + first_verdict_table(history).text()
 
-  seventh = unicode.format_table(first_verdict_rows(history), first_verdict_columns)
+  seventh = first_verdict_table(history).text()
   render_history(history) + "\n" + seventh
 }
 
 pub fn render_history(history: History) -> Text {
   // It's the latest look's own report, with any warning, and a sixth section.
   claim history.looks.last() is some(latest)
-    and result
-      == render(latest, totals_warning(history))
-        + "\n"
-        + unicode.format_table(history_rows(history), history_columns)
+    and result == render(latest, totals_warning(history)) + "\n" + history_table(history).text()
 
-  sixth = unicode.format_table(history_rows(history), history_columns)
+  sixth = history_table(history).text()
   render(history.latest(), totals_warning(history)) + "\n" + sixth
 }
 
@@ -63,20 +39,20 @@ pub fn render(results: Readout, warning: Str = "") -> Text {
     == split_summary(results.split, results.look)
       + warning
       + "\n"
-      + unicode.format_table(traffic_rows(results.experiment, results.split), traffic_columns)
+      + traffic_table(results.experiment, results.split).text()
       + "\n"
       + criteria_summary(results)
       + "\n"
-      + unicode.format_table(effect_rows(results), effect_columns)
+      + effect_table(results).text()
       + "\n"
-      + unicode.format_table(verdict_rows(results), [])
+      + verdict_table(results).text()
 
   sections: List<Text> = [
     split_summary(results.split, results.look) + warning,
-    unicode.format_table(traffic_rows(results.experiment, results.split), traffic_columns),
+    traffic_table(results.experiment, results.split).text(),
     criteria_summary(results),
-    unicode.format_table(effect_rows(results), effect_columns),
-    unicode.format_table(verdict_rows(results), []),
+    effect_table(results).text(),
+    verdict_table(results).text(),
   ]
 
   sections.join("\n")
@@ -127,37 +103,43 @@ fn left_out_clause(check: SplitCheck) -> Text {
   ", leaving out {count.with_noun("variant", "variants")} with small counts"
 }
 
-fn traffic_rows(experiment: Experiment, check: SplitCheck) -> List<List<Text>> {
+fn traffic_table(experiment: Experiment, check: SplitCheck) -> Table {
   proved require is_check_of(check, experiment)
-  claim result.first() is some(header)
+  claim result.rows.first() is some(header)
     and header
       == ["Variant", "Visitors", "Purchases", "Planned", "Actual", "Split test", "Adjusted p"]
 
   // **Exact totals.** The Visitors column has each variant's count, and then their sum.
-  claim result.size == experiment.variants.size + 2
+  claim result.rows.size == experiment.variants.size + 2
   claim every at, variant in experiment.variants {
-    result[at + 1].size > 1
-      and result[at + 1][0] == variant.name
-      and result[at + 1][1] == "{variant.sample.visitors}"
+    result.rows[at + 1].size > 1
+      and result.rows[at + 1][0] == variant.name
+      and result.rows[at + 1][1] == "{variant.sample.visitors}"
   }
 
-  claim result.last() is some(total)
+  claim result.rows.last() is some(total)
     and total.size > 1
     and total[1] == "{experiment.total.visitors}"
 
   // Each row names the test that its share got, and shows the corrected p.
   claim every at, share in check.shares {
-    result[at + 1] is [_, _, _, _, _, method, adjusted_p]
+    result.rows[at + 1] is [_, _, _, _, _, method, adjusted_p]
       and method == share.plain.method.name
       and adjusted_p == split_p_text(share.adjusted_p)
   }
 
-  var rows: List<List<Text>> = [
-    ["Variant", "Visitors", "Purchases", "Planned", "Actual", "Split test", "Adjusted p"],
-  ]
+  var section = Table.new([
+    left("Variant"),
+    right("Visitors"),
+    right("Purchases"),
+    right("Planned"),
+    right("Actual"),
+    left("Split test"),
+    right("Adjusted p"),
+  ])
 
   for at, variant in experiment.variants {
-    rows.push([
+    section.rows.push([
       variant.name,
       "{variant.sample.visitors}",
       "{variant.sample.purchases}",
@@ -168,8 +150,8 @@ fn traffic_rows(experiment: Experiment, check: SplitCheck) -> List<List<Text>> {
     ])
   }
 
-  rows.push(["Total", "{experiment.total.visitors}", "{experiment.total.purchases}"])
-  rows
+  section.rows.push(["Total", "{experiment.total.visitors}", "{experiment.total.purchases}"])
+  section
 }
 
 fn criteria_summary(results: Readout) -> Text {
@@ -198,15 +180,15 @@ fn look_line(look: Look?) -> Text {
   "Look {number} of {planned}: corrected by a further factor of {factor(number, planned)}.\n"
 }
 
-fn effect_rows(results: Readout) -> List<List<Text>> {
-  claim result.size == results.rows.size + 2
-  claim result[0] == ["Variant", "Rate", "Effect", "Low", "High", "Test", "p", "Adjusted p"]
-  claim result[1].size > 0 and result[1][0] == results.experiment.variants[0].name
+fn effect_table(results: Readout) -> Table {
+  claim result.rows.size == results.rows.size + 2
+  claim result.rows[0] == ["Variant", "Rate", "Effect", "Low", "High", "Test", "p", "Adjusted p"]
+  claim result.rows[1].size > 0 and result.rows[1][0] == results.experiment.variants[0].name
 
   // **The interval shown is the one that decided the verdict,** and each p is in its own column.
   spec shown = decimal_places(results)
   claim every at, row in results.rows {
-    result[at + 2] is [name, _, _, low, high, method, p, adjusted_p]
+    result.rows[at + 2] is [name, _, _, low, high, method, p, adjusted_p]
       and name == row.name
       and low == points(row.comparison.interval.low, shown)
       and high == points(row.comparison.interval.high, shown)
@@ -217,14 +199,21 @@ fn effect_rows(results: Readout) -> List<List<Text>> {
 
   places = decimal_places(results)
   control = results.experiment.variants[0]
-  var rows: List<List<Text>> = [
-    ["Variant", "Rate", "Effect", "Low", "High", "Test", "p", "Adjusted p"],
-    [control.name, rate_text(control.sample, places)],
-  ]
+  var section = Table.new([
+    left("Variant"),
+    right("Rate"),
+    right("Effect"),
+    right("Low"),
+    right("High"),
+    left("Test"),
+    right("p"),
+    right("Adjusted p"),
+  ])
 
+  section.rows.push([control.name, rate_text(control.sample, places)])
   for row in results.rows {
     evidence = row.comparison
-    rows.push([
+    section.rows.push([
       row.name,
       rate_text(evidence.variant, places),
       effect_text(evidence, places),
@@ -236,51 +225,60 @@ fn effect_rows(results: Readout) -> List<List<Text>> {
     ])
   }
 
-  rows
+  section
 }
 
-fn verdict_rows(results: Readout) -> List<List<Text>> {
-  claim result.size == results.experiment.variants.size
-  claim result[0] == ["Variant", "Verdict", "Why"]
+fn verdict_table(results: Readout) -> Table {
+  claim result.rows.size == results.experiment.variants.size
+  claim result.rows[0] == ["Variant", "Verdict", "Why"]
 
   // **No winner is named when the split fails.**
   claim if is_failed_split(results.split, results.look) {
-    every cells in result[1..] { cells.size == 3 and cells[1] == "undecided" }
+    every cells in result.rows[1..] { cells.size == 3 and cells[1] == "undecided" }
   }
 
   // **The words beside each name are true** of that variant.
   claim every at, row in results.rows {
-    result[at + 1] is [name, verdict, why]
+    result.rows[at + 1] is [name, verdict, why]
       and name == results.experiment.variants[at + 1].name
       and is_true_wording(verdict, why, row.comparison, results)
   }
 
-  var rows: List<List<Text>> = [["Variant", "Verdict", "Why"]]
+  var section = Table.new([left("Variant"), left("Verdict"), left("Why")])
   for row in results.rows {
-    rows.push([row.name, row.finding.verdict.name, reason(row.finding)])
+    section.rows.push([row.name, row.finding.verdict.name, reason(row.finding)])
   }
 
-  rows
+  section
 }
 
-fn history_rows(history: History) -> List<List<Text>> {
+fn history_table(history: History) -> Table {
   // **If the latest split fails, no winner is named at any look.**
   spec latest = history.looks[history.looks.size - 1]
   spec is_failed = is_failed_split(latest.split, latest.look)
-  claim result.size >= 1
+  claim result.rows.size >= 1
   claim if is_failed {
-    every cells in result[1..] { cells.size == 9 and cells[8] == "undecided" }
+    every cells in result.rows[1..] { cells.size == 9 and cells[8] == "undecided" }
   }
 
   // Each look's rows follow the header, oldest first.
-  claim result[1..] == history.looks.flat_map(results => look_rows(results, is_failed))
+  claim result.rows[1..] == history.looks.flat_map(results => look_rows(results, is_failed))
 
-  header: List<List<Text>> = [
-    ["Date", "Visitors", "Split", "Variant", "Effect", "Low", "High", "Adjusted p", "Verdict"],
-  ]
+  var section = Table.new([
+    left("Date"),
+    right("Visitors"),
+    left("Split"),
+    left("Variant"),
+    right("Effect"),
+    right("Low"),
+    right("High"),
+    right("Adjusted p"),
+    left("Verdict"),
+  ])
 
   is_withheld = not history.latest().has_split_passed()
-  header + history.looks.flat_map(results => look_rows(results, is_withheld))
+  section.rows.append(history.looks.flat_map(results => look_rows(results, is_withheld)))
+  section
 }
 
 fn look_rows(results: Readout, is_withheld: Bool) -> List<List<Text>> {
@@ -321,38 +319,44 @@ fn look_rows(results: Readout, is_withheld: Bool) -> List<List<Text>> {
   rows
 }
 
-fn first_verdict_rows(history: History) -> List<List<Text>> {
+fn first_verdict_table(history: History) -> Table {
   spec newest = history.looks[history.looks.size - 1]
   spec is_failed = is_failed_split(newest.split, newest.look)
-  claim result.size == newest.rows.size + 1
-  claim result[0] == ["Variant", "First verdict", "Date", "Look", "Visitors"]
+  claim result.rows.size == newest.rows.size + 1
+  claim result.rows[0] == ["Variant", "First verdict", "Date", "Look", "Visitors"]
 
   // **If the latest split fails, every row is withheld,** whether or not it had a verdict.
   claim if is_failed {
-    every position, row in newest.rows { result[position + 1] == [row.name, "withheld"] }
+    every position, row in newest.rows { result.rows[position + 1] == [row.name, "withheld"] }
   }
 
   // **Otherwise it's the earliest that a look's own report gave,** and none is held back.
   claim if not is_failed {
     every position, row in newest.rows {
-      is_true_first_verdict(result[position + 1], row.name, position, history)
+      is_true_first_verdict(result.rows[position + 1], row.name, position, history)
     }
   }
 
   // **A row only says none if no look gave that page a verdict,** whatever became of the split.
   claim every position in 0..newest.rows.size {
-    if result[position + 1].get(1) == "none" { has_no_verdict(history.looks, position) }
+    if result.rows[position + 1].get(1) == "none" { has_no_verdict(history.looks, position) }
   }
 
   latest = history.latest()
   is_withheld = not latest.has_split_passed()
-  var rows: List<List<Text>> = [["Variant", "First verdict", "Date", "Look", "Visitors"]]
+  var section = Table.new([
+    left("Variant"),
+    left("First verdict"),
+    left("Date"),
+    right("Look"),
+    right("Visitors"),
+  ])
   for position, row in latest.rows {
     if is_withheld {
-      rows.push([row.name, "withheld"])
+      section.rows.push([row.name, "withheld"])
     } else if history.find_first_verdict(position) is some(at) {
       first = history.looks[at]
-      rows.push([
+      section.rows.push([
         row.name,
         first.rows[position].finding.verdict.name,
         "{history.days[at].date}",
@@ -360,11 +364,11 @@ fn first_verdict_rows(history: History) -> List<List<Text>> {
         "{first.experiment.total.visitors}",
       ])
     } else {
-      rows.push([row.name, "none"])
+      section.rows.push([row.name, "none"])
     }
   }
 
-  rows
+  section
 }
 
 // What a reader takes a row of the seventh section to mean.

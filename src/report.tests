@@ -174,7 +174,7 @@ test "each look has its own decimals, and no effect while a page has no visitors
     [sample(30, 10_000_000), sample(3, 10_000_000)],
   ]
 
-  rows = history_rows(history_of(counts, 2)).map(cells => cells.join(" "))
+  rows = history_table(history_of(counts, 2)).rows.map(cells => cells.join(" "))
   expect rows[1] == "2027-03-01 1 passed page - -100.00 +100.00 1.0000 undecided"
   expect rows[2].starts_with("2027-03-02 20000001 passed page -0.00027 -0.000")
 }
@@ -186,7 +186,7 @@ test "an earlier verdict stays in its row, but the latest look decides the repor
   ]
 
   history = history_of(counts, 5)
-  expect history_rows(history).map(cells => cells[8]) == ["Verdict", "better", "undecided"]
+  expect history_table(history).rows.map(cells => cells[8]) == ["Verdict", "better", "undecided"]
   expect render_history(history).contains("\npage     undecided  the counts allow")
 }
 
@@ -198,12 +198,12 @@ test "a look's rows match its own report, and later dates can only withhold them
   })
 
   whole = history_of(counts, 4 + rng.below(2))
-  rows = history_rows(whole)
+  rows = history_table(whole).rows
   expect rows.size == 1 + 4 * 2
   for at, cells in rows[1..] {
     (day, position) = (at / 2 + 1, at % 2)
     own = history_of(counts[..day], whole.planned).latest()
-    effects = effect_rows(own)[position + 2]
+    effects = effect_table(own).rows[position + 2]
     expect cells[0] == "{march(day)}"
     expect cells[1] == "{counts[..day].sum(pages => pages.sum(page => page.visitors))}"
     expect render(own).starts_with("Traffic split: {cells[2]}")
@@ -211,13 +211,13 @@ test "a look's rows match its own report, and later dates can only withhold them
     if render(whole.latest()).contains("FAILED") {
       expect cells[8] == "undecided"
     } else {
-      expect cells[8] == verdict_rows(own)[position + 1][1]
+      expect cells[8] == verdict_table(own).rows[position + 1][1]
     }
   }
 }
 
 fn first_verdicts(counts: [List<Sample>]) -> List<Text> {
-  first_verdict_rows(history_of(counts, 10))[1..].map(cells => cells.join(" "))
+  first_verdict_table(history_of(counts, 10)).rows[1..].map(cells => cells.join(" "))
 }
 
 test "a date that fails alone withholds an earlier first verdict for good" {
