@@ -7,8 +7,33 @@ import ./look { Look, factor }
 import ./readout { Finding, Readout, is_failed_split }
 import ./report/decimals { decimal_places }
 import ./report/layout { Table, left, right }
-import ./report/numbers { effect_text, p_text, percent, points, rate_text, split_p_text }
+import ./report/numbers { Figures, p_text, percent, points, rate_text, split_p_text }
 import ./split { SplitCheck, has_failed, has_failed_share, is_check_of }
+
+const running_totals_warning =
+  "Warning: these look like running totals. Give only each date's new visitors."
+
+// The five sections about an experiment that's read once.
+pub fn render(results: Readout) -> Text {
+  // The report is its sections and nothing else, so their claims are about what's printed.
+  claim result == split_summary(results.split, results.look) + "\n" + second_to_fifth(results)
+
+  split_summary(results.split, results.look) + "\n" + second_to_fifth(results)
+}
+
+pub fn render_history(history: History) -> Text {
+  // It's the latest look's own report, with any warning, and a sixth section.
+  claim history.looks.last() is some(latest)
+    and result
+      == daily_opening(history)
+        + "\n"
+        + second_to_fifth(latest)
+        + "\n"
+        + history_table(history).text()
+
+  sixth = history_table(history).text()
+  daily_opening(history) + "\n" + second_to_fifth(history.latest()) + "\n" + sixth
+}
 
 pub fn render_with_first_verdicts(history: History) -> Text {
   // **The first six sections don't change.**
@@ -18,28 +43,21 @@ pub fn render_with_first_verdicts(history: History) -> Text {
   render_history(history) + "\n" + seventh
 }
 
-pub fn render_history(history: History) -> Text {
-  // It's the latest look's own report, with any warning, and a sixth section.
-  claim history.looks.last() is some(latest)
-    and result == render(latest, totals_warning(history)) + "\n" + history_table(history).text()
+fn daily_opening(history: History) -> Text {
+  // The warning only adds a line to the end of the latest look's own opening.
+  spec newest = history.looks[history.looks.size - 1]
+  spec own = split_summary(newest.split, newest.look)
+  claim result == own or result == own + running_totals_warning + "\n"
 
-  sixth = history_table(history).text()
-  render(history.latest(), totals_warning(history)) + "\n" + sixth
+  latest = history.latest()
+  summary = split_summary(latest.split, latest.look)
+  if not look_like_running_totals(history.days) { return summary }
+  summary + running_totals_warning + "\n"
 }
 
-fn totals_warning(history: History) -> Text {
-  if not look_like_running_totals(history.days) { return "" }
-  "Warning: these look like running totals. Give only each date's new visitors.\n"
-}
-
-// A `warning` is a whole line, which ends the opening section.
-pub fn render(results: Readout, warning: Str = "") -> Text {
-  // The report is these five sections and nothing else, so their claims are about what's printed.
+fn second_to_fifth(results: Readout) -> Text {
   claim result
-    == split_summary(results.split, results.look)
-      + warning
-      + "\n"
-      + traffic_table(results.experiment, results.split).text()
+    == traffic_table(results.experiment, results.split).text()
       + "\n"
       + criteria_summary(results)
       + "\n"
@@ -48,7 +66,6 @@ pub fn render(results: Readout, warning: Str = "") -> Text {
       + verdict_table(results).text()
 
   sections: List<Text> = [
-    split_summary(results.split, results.look) + warning,
     traffic_table(results.experiment, results.split).text(),
     criteria_summary(results),
     effect_table(results).text(),
@@ -213,15 +230,16 @@ fn effect_table(results: Readout) -> Table {
   section.rows.push([control.name, rate_text(control.sample, places)])
   for row in results.rows {
     evidence = row.comparison
+    figures = Figures.new(evidence, places)
     section.rows.push([
       row.name,
       rate_text(evidence.variant, places),
-      effect_text(evidence, places),
-      points(evidence.interval.low, places),
-      points(evidence.interval.high, places),
+      figures.effect,
+      figures.low,
+      figures.high,
       evidence.method.name,
       p_text(evidence.p),
-      p_text(evidence.adjusted_p),
+      figures.adjusted_p,
     ])
   }
 
@@ -302,16 +320,16 @@ fn look_rows(results: Readout, is_withheld: Bool) -> List<List<Text>> {
   split_text = if results.has_split_passed() { "passed" } else { "FAILED" }
   var rows = List<List<Text>>()
   for row in results.rows {
-    evidence = row.comparison
+    figures = Figures.new(row.comparison, places)
     rows.push([
       "{look.date}",
       "{results.experiment.total.visitors}",
       split_text,
       row.name,
-      effect_text(evidence, places),
-      points(evidence.interval.low, places),
-      points(evidence.interval.high, places),
-      p_text(evidence.adjusted_p),
+      figures.effect,
+      figures.low,
+      figures.high,
+      figures.adjusted_p,
       if is_withheld { "undecided" } else { row.finding.verdict.name },
     ])
   }

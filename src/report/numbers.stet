@@ -7,7 +7,19 @@ import ../split
 // A float has no more decimals than this to show of 100%.
 pub type Places = Int where 2 <= it <= 13
 
-pub fn effect_text(evidence: Comparison, places: Places) -> Text {
+// A comparison as the fourth and sixth sections both show it.
+pub data Figures { effect: Text, low: Text, high: Text, adjusted_p: Text }
+
+pub fn Figures.new(evidence: Comparison, places: Places) -> Figures {
+  Figures {
+    effect: effect_text(evidence, places),
+    low: points(evidence.interval.low, places),
+    high: points(evidence.interval.high, places),
+    adjusted_p: p_text(evidence.adjusted_p),
+  }
+}
+
+fn effect_text(evidence: Comparison, places: Places) -> Text {
   effect = comparison.observed_effect(evidence.control, evidence.variant) else return "-"
   points(effect, places)
 }
