@@ -1,14 +1,13 @@
 // Lays out a readout for people to read.
-import ./comparison { Comparison, outsells }
 import ./daily { look_like_running_totals }
-import ./experiment { Experiment }
 import ./history { History }
-import ./look { Look, factor }
-import ./readout { Finding, Readout, is_failed_split }
+import ./readout { Readout, is_failed_split }
 import ./report/decimals { decimal_places }
+import ./report/effects { criteria_summary, effect_table }
 import ./report/layout { Table, left, right }
-import ./report/numbers { Figures, p_text, percent, points, rate_text, split_p_text }
-import ./split { SplitCheck, has_failed, has_failed_share, is_check_of }
+import ./report/numbers { Figures, p_text, points }
+import ./report/traffic { split_summary, traffic_table }
+import ./report/verdicts { verdict_table }
 
 const running_totals_warning =
   "Warning: these look like running totals. Give only each date's new visitors."
@@ -73,201 +72,6 @@ fn second_to_fifth(results: Readout) -> Text {
   ]
 
   sections.join("\n")
-}
-
-fn split_summary(check: SplitCheck, look: Look?) -> Text {
-  claim result.starts_with(
-    if has_failed_share(check, 0.001) {
-      "Traffic split: FAILED, with an adjusted p"
-    } else if has_failed(check) {
-      "Traffic split: FAILED, with a whole-split p"
-    } else if is_failed_split(check, look) {
-      "Traffic split: FAILED, on "
-    } else {
-      "Traffic split: passed\n"
-    }
-  )
-
-  whole = whole_split_line(check)
-  cause = if not check.have_shares_passed() {
-    "with an adjusted p below {split.alarm_level}"
-  } else if not check.has_passed() {
-    "with a whole-split p below {split.alarm_level}"
-  } else if look?.failed_date is some(date) {
-    "on {date}"
-  } else {
-    return "Traffic split: passed\n{whole}"
-  }
-
-  """
-    Traffic split: FAILED, {cause}.
-    Visitors weren't divided as planned, so don't rely on the effects below.
-    {whole}
-    """
-}
-
-fn whole_split_line(check: SplitCheck) -> Text {
-  match check.whole {
-    :chi_square(p) => "Whole split: chi-square p {split_p_text(p)}{left_out_clause(check)}\n"
-    :small_counts => "Whole split: not tested, since some counts are small\n"
-    :two_variants => ""
-  }
-}
-
-fn left_out_clause(check: SplitCheck) -> Text {
-  count = check.left_out_count()
-  if count == 0 { return "" }
-  ", leaving out {count.with_noun("variant", "variants")} with small counts"
-}
-
-fn traffic_table(experiment: Experiment, check: SplitCheck) -> Table {
-  proved require is_check_of(check, experiment)
-  claim result.rows.first() is some(header)
-    and header
-      == ["Variant", "Visitors", "Purchases", "Planned", "Actual", "Split test", "Adjusted p"]
-
-  // **Exact totals.** The Visitors column has each variant's count, and then their sum.
-  claim result.rows.size == experiment.variants.size + 2
-  claim every at, variant in experiment.variants {
-    result.rows[at + 1].size > 1
-      and result.rows[at + 1][0] == variant.name
-      and result.rows[at + 1][1] == "{variant.sample.visitors}"
-  }
-
-  claim result.rows.last() is some(total)
-    and total.size > 1
-    and total[1] == "{experiment.total.visitors}"
-
-  // Each row names the test that its share got, and shows the corrected p.
-  claim every at, share in check.shares {
-    result.rows[at + 1] is [_, _, _, _, _, method, adjusted_p]
-      and method == share.plain.method.name
-      and adjusted_p == split_p_text(share.adjusted_p)
-  }
-
-  var section = Table.new([
-    left("Variant"),
-    right("Visitors"),
-    right("Purchases"),
-    right("Planned"),
-    right("Actual"),
-    left("Split test"),
-    right("Adjusted p"),
-  ])
-
-  for at, variant in experiment.variants {
-    section.rows.push([
-      variant.name,
-      "{variant.sample.visitors}",
-      "{variant.sample.purchases}",
-      percent(variant.weight, experiment.total_weight, 2),
-      percent(variant.sample.visitors, experiment.total.visitors, 2),
-      check.shares[at].plain.method.name,
-      split_p_text(check.shares[at].adjusted_p),
-    ])
-  }
-
-  section.rows.push(["Total", "{experiment.total.visitors}", "{experiment.total.purchases}"])
-  section
-}
-
-fn criteria_summary(results: Readout) -> Text {
-  // **It names the criteria that were used,** as the Readout's claims tie every row to these.
-  spec used = results.criteria
-  spec others = results.experiment.variants.size - 1
-  claim result
-    == "Effects are in percentage points, against the first row.\n"
-      + "Intervals: {used.confidence.without_exponent()}% confidence, "
-      + "corrected for {others.with_noun("comparison", "comparisons")}.\n"
-      + look_line(results.look)
-      + "Smallest gain worth having: {used.min_gain.without_exponent()}.\n"
-
-  confidence = results.criteria.confidence.without_exponent()
-  comparisons = results.rows.size.with_noun("comparison", "comparisons")
-  """
-    Effects are in percentage points, against the first row.
-    Intervals: {confidence}% confidence, corrected for {comparisons}.
-    {look_line(results.look)}Smallest gain worth having: {results.criteria.min_gain.without_exponent()}.
-
-    """
-}
-
-fn look_line(look: Look?) -> Text {
-  Look { number, planned, .. } = look else return ""
-  "Look {number} of {planned}: corrected by a further factor of {factor(number, planned)}.\n"
-}
-
-fn effect_table(results: Readout) -> Table {
-  claim result.rows.size == results.rows.size + 2
-  claim result.rows[0] == ["Variant", "Rate", "Effect", "Low", "High", "Test", "p", "Adjusted p"]
-  claim result.rows[1].size > 0 and result.rows[1][0] == results.experiment.variants[0].name
-
-  // **The interval shown is the one that decided the verdict,** and each p is in its own column.
-  spec shown = decimal_places(results)
-  claim every at, row in results.rows {
-    result.rows[at + 2] is [name, _, _, low, high, method, p, adjusted_p]
-      and name == row.name
-      and low == points(row.comparison.interval.low, shown)
-      and high == points(row.comparison.interval.high, shown)
-      and method == row.comparison.method.name
-      and p == p_text(row.comparison.p)
-      and adjusted_p == p_text(row.comparison.adjusted_p)
-  }
-
-  places = decimal_places(results)
-  control = results.experiment.variants[0]
-  var section = Table.new([
-    left("Variant"),
-    right("Rate"),
-    right("Effect"),
-    right("Low"),
-    right("High"),
-    left("Test"),
-    right("p"),
-    right("Adjusted p"),
-  ])
-
-  section.rows.push([control.name, rate_text(control.sample, places)])
-  for row in results.rows {
-    evidence = row.comparison
-    figures = Figures.new(evidence, places)
-    section.rows.push([
-      row.name,
-      rate_text(evidence.variant, places),
-      figures.effect,
-      figures.low,
-      figures.high,
-      evidence.method.name,
-      p_text(evidence.p),
-      figures.adjusted_p,
-    ])
-  }
-
-  section
-}
-
-fn verdict_table(results: Readout) -> Table {
-  claim result.rows.size == results.experiment.variants.size
-  claim result.rows[0] == ["Variant", "Verdict", "Why"]
-
-  // **No winner is named when the split fails.**
-  claim if is_failed_split(results.split, results.look) {
-    every cells in result.rows[1..] { cells.size == 3 and cells[1] == "undecided" }
-  }
-
-  // **The words beside each name are true** of that variant.
-  claim every at, row in results.rows {
-    result.rows[at + 1] is [name, verdict, why]
-      and name == results.experiment.variants[at + 1].name
-      and is_true_wording(verdict, why, row.comparison, results)
-  }
-
-  var section = Table.new([left("Variant"), left("Verdict"), left("Why")])
-  for row in results.rows {
-    section.rows.push([row.name, row.finding.verdict.name, reason(row.finding)])
-  }
-
-  section
 }
 
 fn history_table(history: History) -> Table {
@@ -411,36 +215,4 @@ spec fn has_no_verdict(looks: [Readout], position: Int) -> Bool {
   every own in looks {
     own.rows.get(position) is some(row) and row.finding.verdict == :undecided
   }
-}
-
-// What a reader takes each verdict and reason to mean. It goes by the printed words, and not by the
-// Finding, so that a mix-up between the two is caught.
-spec fn is_true_wording(verdict: Str, why: Str, evidence: Comparison, results: Readout) -> Bool {
-  (low, high) = (evidence.interval.low, evidence.interval.high)
-  gain = results.criteria.min_gain / 100.0
-  sold_more = outsells(evidence.variant, evidence.control)
-  sold_less = outsells(evidence.control, evidence.variant)
-  is_split_failed = is_failed_split(results.split, results.look)
-  match why {
-    "the traffic split failed its check" => verdict == "undecided" and is_split_failed
-    _ if is_split_failed => false
-    "it sells more, by enough to be worth having" =>
-      verdict == "better" and sold_more and low > gain
-    "it sells less" => verdict == "worse" and sold_less and high < 0.0
-    "it sells more, but perhaps not by enough" =>
-      verdict == "undecided" and sold_more and 0.0 < low <= gain <= high
-    "any gain is too small to be worth having" => verdict == "undecided" and 0.0 <= high < gain
-    "the counts allow both a loss and a worthwhile gain" =>
-      verdict == "undecided" and low <= 0.0 and gain <= high
-    else => false
-  }
-}
-
-table reason(finding: Finding) -> Str {
-  :worthwhile_gain => "it sells more, by enough to be worth having"
-  :loss            => "it sells less"
-  :uncertain_gain  => "it sells more, but perhaps not by enough"
-  :too_little_gain => "any gain is too small to be worth having"
-  :inconclusive    => "the counts allow both a loss and a worthwhile gain"
-  :split_failed    => "the traffic split failed its check"
 }

@@ -1,7 +1,7 @@
 import random
-import ./experiment { Sample, Variant, Weight }
+import ./experiment { Experiment, Sample, Variant, Weight }
 import ./helpers { days_of, march, sample, variant }
-import ./look { Looks }
+import ./look { Look, Looks }
 import ./readout { Confidence, Criteria, Points }
 
 // The report's lines, with one space between their words.

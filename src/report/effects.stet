@@ -1,0 +1,81 @@
+// The third and fourth sections, which give the criteria and each variant's effect.
+import ../look { Look, factor }
+import ../readout { Readout }
+import ./decimals { decimal_places }
+import ./layout { Table, left, right }
+import ./numbers { Figures, p_text, points, rate_text }
+
+pub fn criteria_summary(results: Readout) -> Text {
+  // **It names the criteria that were used,** as the Readout's claims tie every row to these.
+  spec used = results.criteria
+  spec others = results.experiment.variants.size - 1
+  claim result
+    == "Effects are in percentage points, against the first row.\n"
+      + "Intervals: {used.confidence.without_exponent()}% confidence, "
+      + "corrected for {others.with_noun("comparison", "comparisons")}.\n"
+      + look_line(results.look)
+      + "Smallest gain worth having: {used.min_gain.without_exponent()}.\n"
+
+  confidence = results.criteria.confidence.without_exponent()
+  comparisons = results.rows.size.with_noun("comparison", "comparisons")
+  """
+    Effects are in percentage points, against the first row.
+    Intervals: {confidence}% confidence, corrected for {comparisons}.
+    {look_line(results.look)}Smallest gain worth having: {results.criteria.min_gain.without_exponent()}.
+
+    """
+}
+
+fn look_line(look: Look?) -> Text {
+  Look { number, planned, .. } = look else return ""
+  "Look {number} of {planned}: corrected by a further factor of {factor(number, planned)}.\n"
+}
+
+pub fn effect_table(results: Readout) -> Table {
+  claim result.rows.size == results.rows.size + 2
+  claim result.rows[0] == ["Variant", "Rate", "Effect", "Low", "High", "Test", "p", "Adjusted p"]
+  claim result.rows[1].size > 0 and result.rows[1][0] == results.experiment.variants[0].name
+
+  // **The interval shown is the one that decided the verdict,** and each p is in its own column.
+  spec shown = decimal_places(results)
+  claim every at, row in results.rows {
+    result.rows[at + 2] is [name, _, _, low, high, method, p, adjusted_p]
+      and name == row.name
+      and low == points(row.comparison.interval.low, shown)
+      and high == points(row.comparison.interval.high, shown)
+      and method == row.comparison.method.name
+      and p == p_text(row.comparison.p)
+      and adjusted_p == p_text(row.comparison.adjusted_p)
+  }
+
+  places = decimal_places(results)
+  control = results.experiment.variants[0]
+  var section = Table.new([
+    left("Variant"),
+    right("Rate"),
+    right("Effect"),
+    right("Low"),
+    right("High"),
+    left("Test"),
+    right("p"),
+    right("Adjusted p"),
+  ])
+
+  section.rows.push([control.name, rate_text(control.sample, places)])
+  for row in results.rows {
+    evidence = row.comparison
+    figures = Figures.new(evidence, places)
+    section.rows.push([
+      row.name,
+      rate_text(evidence.variant, places),
+      figures.effect,
+      figures.low,
+      figures.high,
+      evidence.method.name,
+      p_text(evidence.p),
+      figures.adjusted_p,
+    ])
+  }
+
+  section
+}
