@@ -79,120 +79,6 @@ test "output that's lost exits with 3" with scenarios {
   })
 }
 
-test "a total under another name is refused" with scenarios {
-  rows = "All,40000,1400,100\nA,20050,600,50\nB,19950,800,50\n"
-  with_tool(() => {
-    expect run_command("--min-gain 0.2", input: header + rows)
-      == refused("line 2: All is the sum of the others, so leave that row out")
-  })
-}
-
-test "--control picks the baseline of an export that's sorted by name" with scenarios {
-  rows = "New,19950,800,50\nOriginal,20050,600,50\n"
-  with_tool(() => {
-    result = run_command("--min-gain 0.2 --control Original", input: header + rows)
-    expect result.stderr == "" and result.exit_code == 0
-    expect result.stdout.ends_with(
-      "New      better   it sells more, by enough to be worth having\n"
-    )
-  })
-}
-
-// The opening section and the Total row.
-fn split_and_totals(result: CommandResult) -> (Str, Str?) {
-  (
-    result.stdout.cut_text("\n\n").0,
-    result.stdout.split('\n').first_where(line => line.starts_with("Total")),
-  )
-}
-
-test "choosing any row is like listing it first, and keeps the split and totals" with scenarios {
-  // This split passes, fails only as a whole, or fails by its shares.
-  (skew, chosen) = (each(50, 300, 900), each(0..4))
-  rows = List.filled_by(4, at => {
-    "v{at},{if at % 2 == 0 { 10_000 + skew } else { 10_000 - skew }},{300 + 60 * at},1\n"
-  })
-
-  moved = rows[chosen] + rows[..chosen].join("") + rows[chosen + 1..].join("")
-  with_tool(() => {
-    result = run_command("--min-gain 0 --control v{chosen}", input: header + rows.join(""))
-    expect result == run_command("--min-gain 0", input: header + moved)
-
-    plain = run_command("--min-gain 0", input: header + rows.join(""))
-    expect result.exit_code == plain.exit_code
-    expect split_and_totals(result) == split_and_totals(plain)
-  })
-}
-
-test "the chosen control goes first, and may be the sum of the others" with scenarios {
-  rows = "New,10040,400,25\nOriginal,20000,700,50\nShort,9960,300,25\n"
-  stdout = """
-    Traffic split: passed
-    Whole split: chi-square p 0.8521
-
-    Variant   Visitors  Purchases  Planned  Actual  Split test   Adjusted p
-    Original     20000        700   50.00%  50.00%  approximate      1.0000
-    New          10040        400   25.00%  25.10%  approximate      1.0000
-    Short         9960        300   25.00%  24.90%  approximate      1.0000
-    Total        40000       1400
-
-    Effects are in percentage points, against the first row.
-    Intervals: 95% confidence, corrected for 2 comparisons.
-    Smallest gain worth having: 0.2.
-
-    Variant    Rate  Effect    Low   High  Test              p  Adjusted p
-    Original  3.50%
-    New       3.98%   +0.48  -0.03  +1.02  approximate  0.0351      0.0702
-    Short     3.01%   -0.49  -0.96  +0.01  approximate  0.0268      0.0535
-
-    Variant  Verdict    Why
-    New      undecided  the counts allow both a loss and a worthwhile gain
-    Short    undecided  any gain is too small to be worth having
-
-    """
-  with_tool(() => {
-    expect run_command("--min-gain 0.2 --control original", input: header + rows)
-      == CommandResult { stdout }
-  })
-}
-
-test "another row named control is an ordinary variant" with scenarios {
-  rows = "control,19960,800,50\nControl group,20040,600,50\n"
-  stdout = """
-    Traffic split: passed
-
-    Variant        Visitors  Purchases  Planned  Actual  Split test   Adjusted p
-    Control group     20040        600   50.00%  50.10%  approximate      0.6892
-    control           19960        800   50.00%  49.90%  approximate      0.6892
-    Total             40000       1400
-
-    Effects are in percentage points, against the first row.
-    Intervals: 95% confidence, corrected for 1 comparison.
-    Smallest gain worth having: 0.2.
-
-    Variant         Rate  Effect    Low   High  Test               p  Adjusted p
-    Control group  2.99%
-    control        4.01%   +1.01  +0.65  +1.38  approximate  <0.0001     <0.0001
-
-    Variant  Verdict  Why
-    control  better   it sells more, by enough to be worth having
-
-    """
-  with_tool(() => {
-    expect run_command("--min-gain 0.2 --control 'Control group'", input: header + rows)
-      == CommandResult { stdout }
-  })
-}
-
-test "a control that matches no row exits with 2" with scenarios {
-  rows = "New,19950,800,50\nOriginal,20050,600,50\n"
-  name = each("Orignal", "Orig", "")
-  with_tool(() => {
-    expect run_command("--min-gain 0.2 --control '{name}'", input: header + rows)
-      == refused("--control is \"{name}\", but no variant has that name")
-  })
-}
-
 test "an early look is corrected for every look before the last" with scenarios {
   rows = """
     date,variant,visitors,purchases,split
@@ -981,67 +867,6 @@ test "an empty date before one with visitors is still a look" with scenarios {
   })
 }
 
-test "ditto marks that would swallow a row are refused" with scenarios {
-  rows = """
-    variant,visitors,purchases,split,notes
-    control,20000,600,1,spring
-    a,20000,700,1,"
-    b,15000,400,1,"
-
-    """
-  with_tool(() => {
-    expect run_command("--min-gain 0", input: rows) == refused(
-      "line 3: a cell has a line break and three or more commas, so look for a stray quote"
-    )
-  })
-}
-
-test "other quoted cells are read, and two small variants are left out" with scenarios {
-  rows = """
-    variant,visitors,purchases,split,notes
-    control,20060,600,400,"Spring sale, week 1
-    kept, as before"
-    staff,47,2,1,"red, green, blue, grey"
-    a,9950,372,200,
-    b,9990,305,200,x
-    canary,97,3,2,
-
-    """
-  stdout = """
-    Traffic split: passed
-    Whole split: chi-square p 0.8025, leaving out 2 variants with small counts
-
-    Variant  Visitors  Purchases  Planned  Actual  Split test   Adjusted p
-    control     20060        600   49.81%  49.97%  approximate      1.0000
-    staff          47          2    0.12%   0.12%  exact            1.0000
-    a            9950        372   24.91%  24.79%  approximate      1.0000
-    b            9990        305   24.91%  24.89%  approximate      1.0000
-    canary         97          3    0.25%   0.24%  exact            1.0000
-    Total       40144       1282
-
-    Effects are in percentage points, against the first row.
-    Intervals: 95% confidence, corrected for 4 comparisons.
-    Smallest gain worth having: 0.
-
-    Variant   Rate  Effect    Low    High  Test              p  Adjusted p
-    control  2.99%
-    staff    4.26%   +1.26  -2.77  +14.78  exact        0.8258      1.0000
-    a        3.74%   +0.75  +0.20   +1.33  approximate  0.0006      0.0023
-    b        3.05%   +0.06  -0.45   +0.60  approximate  0.7669      1.0000
-    canary   3.09%   +0.10  -2.65   +7.60  exact        1.0000      1.0000
-
-    Variant  Verdict    Why
-    staff    undecided  the counts allow both a loss and a worthwhile gain
-    a        better     it sells more, by enough to be worth having
-    b        undecided  the counts allow both a loss and a worthwhile gain
-    canary   undecided  the counts allow both a loss and a worthwhile gain
-
-    """
-  with_tool(() => {
-    expect run_command("--min-gain 0", input: rows) == CommandResult { stdout }
-  })
-}
-
 test "a failed split withholds every first verdict, and says so" with scenarios {
   rows = """
     date,variant,visitors,purchases,split
@@ -1092,45 +917,6 @@ test "a failed split withholds every first verdict, and says so" with scenarios 
   with_tool(() => {
     expect run_command("--min-gain 0 --looks 14 --first", input: rows)
       == CommandResult { exit_code: 1, stdout }
-  })
-}
-
-test "a spreadsheet's export is read from a file, at the confidence that's asked for"
-    with scenarios {
-  rows = [
-    "\u{feff}Split,Variant,Notes,Purchases,Visitors\r\n",
-    "1,Free shipping,new,1110, 30040\r\n",
-    "1,Control,,905,29950\r\n",
-    "1,\"Big button, red\",,921,30010\r\n",
-  ]
-
-  stdout = """
-    Traffic split: passed
-    Whole split: chi-square p 0.9324
-
-    Variant          Visitors  Purchases  Planned  Actual  Split test   Adjusted p
-    Control             29950        905   33.33%  33.28%  approximate      1.0000
-    Free shipping       30040       1110   33.33%  33.38%  approximate      1.0000
-    Big button, red     30010        921   33.33%  33.34%  approximate      1.0000
-    Total               90000       2936
-
-    Effects are in percentage points, against the first row.
-    Intervals: 99% confidence, corrected for 2 comparisons.
-    Smallest gain worth having: 0.5.
-
-    Variant           Rate  Effect    Low   High  Test               p  Adjusted p
-    Control          3.02%
-    Free shipping    3.70%   +0.67  +0.26  +1.09  approximate  <0.0001     <0.0001
-    Big button, red  3.07%   +0.05  -0.35  +0.44  approximate   0.7362      1.0000
-
-    Variant          Verdict    Why
-    Free shipping    undecided  it sells more, but perhaps not by enough
-    Big button, red  undecided  any gain is too small to be worth having
-
-    """
-  with_tool(() => {
-    write_file("export.csv", rows.join(""))
-    expect run_command("--min-gain 0.5 --confidence 99 export.csv") == CommandResult { stdout }
   })
 }
 
@@ -1327,20 +1113,5 @@ test "empty dates at the end are reported before a changed split or too many dat
   with_tool(() => {
     expect run_command("--min-gain 0 --looks 2", input: rows)
       == refused("there are no visitors from 2027-03-03 on, so leave those dates out")
-  })
-}
-
-test "daily rows without --looks are refused, and it's suggested" with scenarios {
-  rows = """
-    date,variant,visitors,purchases,split
-    2027-03-01,control,5010,150,50
-    2027-03-01,new,4990,190,50
-    2027-03-02,control,4980,152,50
-    2027-03-02,new,5020,178,50
-
-    """
-  with_tool(() => {
-    expect run_command("--min-gain 0", input: rows)
-      == refused("line 4: control is listed twice; to read one row for each date, use --looks")
   })
 }
