@@ -1,4 +1,5 @@
-import ./helpers { days_of, march, sample, variant }
+import ./experiment { Count }
+import ./helpers { days_of, march, sample, unsold_days, variant }
 
 fn entry(day: Int, position: Size, counts: Sample) -> Entry {
   Entry { date: march(day), variant: position, sample: counts }
@@ -35,9 +36,8 @@ test "visitors add up to the largest Int and no further, in one variant or acros
   expect Day.new(march(3), two_pages(), entries) fails :too_many_visitors
 }
 
-// Each list has one date's visitors, of whom nobody bought.
-fn is_warned_of(traffic: [List<Size>]) -> Bool {
-  look_like_running_totals(days_of(traffic.map(day => day.map(visitors => sample(0, visitors)))))
+fn is_warned_of(traffic: [List<Count>]) -> Bool {
+  look_like_running_totals(days_of(unsold_days(traffic)))
 }
 
 // It takes three dates, and twice the visitors on all pages together. A count may stay level.

@@ -1,8 +1,21 @@
 import time { Date }
 import ./daily { Day, Entry }
 import ./experiment { Count, Sample, Variant, Weight }
+import ./history { History }
+import ./look { Looks }
+import ./readout { Criteria }
+
+pub const any_gain = Criteria { min_gain: 0.0, confidence: 95.0 }
 
 pub fn sample(purchases: Count, visitors: Count) -> Sample { Sample { visitors, purchases } }
+
+// For tests that are only about the traffic.
+pub fn unsold(visitors: Count) -> Sample { sample(0, visitors) }
+
+// Each list has one date's visitors.
+pub fn unsold_days(traffic: [List<Count>]) -> List<List<Sample>> {
+  traffic.map(day => day.map(visitors => unsold(visitors)))
+}
 
 pub fn variant(counts: Sample, weight: Weight = 1) -> Variant {
   Variant { name: "page", sample: counts, weight }
@@ -24,6 +37,10 @@ pub fn days_on_plan(counts: [List<Sample>], plan: [Variant]) -> List<Day> {
   }
 
   daily.dates_of(entries).map(date => Day.new(date, plan, entries))
+}
+
+pub fn history_of(counts: [List<Sample>], planned: Looks) -> History {
+  History.new(days_of(counts), planned, any_gain)
 }
 
 pub fn is_close(value: F64, expected: F64) -> Bool { (value - expected).abs() <= expected * 1e-10 }

@@ -1,54 +1,50 @@
 import random
 import ./experiment { Count }
-import ./helpers { days_of, days_on_plan, march, sample, variant }
-
-const criteria = Criteria { min_gain: 0.0, confidence: 95.0 }
-
-// Each list has one date's visitors, on an equal plan.
-fn history_of(traffic: [List<Count>], planned: Looks) -> History {
-  days = days_of(traffic.map(day => day.map(visitors => sample(0, visitors))))
-  History.new(days, planned, criteria)
+import ./helpers {
+  any_gain, days_of, days_on_plan, history_of, march, sample, unsold, unsold_days, variant,
 }
 
 fn passes(history: History) -> List<Bool> { history.looks.map(look => look.has_split_passed()) }
 
 test "a date fails alone just when its p is below 0.001 over the planned looks" {
   // Fourteen heads in a row have a two-sided chance of 1 in 8,192.
-  traffic: List<List<Count>> = [[5000, 5000], [14, 0], [5000, 5000]]
+  traffic = unsold_days([[5000, 5000], [14, 0], [5000, 5000]])
   expect passes(history_of(traffic, 8)) == [true, false, false]
   expect passes(history_of(traffic, 9)) == [true, true, true]
 }
 
 test "that goes for its whole split too" {
   // Chi-square is 19.36, so p is 0.00023, and each share passes.
-  traffic: List<List<Count>> = [List.filled(4, 100_000), [10_220, 9780, 10_220, 9780]]
+  traffic = unsold_days([List.filled(4, 100_000), [10_220, 9780, 10_220, 9780]])
   expect passes(history_of(traffic, 4)) == [true, false]
   expect passes(history_of(traffic, 5)) == [true, true]
 }
 
 test "a tiny variant hides it neither on a date nor in the totals" {
   // The same four pages, with one whose plan is for about 50 visitors on the second date.
-  (sound, skewed) = ([100_000, 100_000, 100_000, 100_000, 500], [10_220, 9780, 10_220, 9780, 50])
-  plan = [200, 200, 200, 200, 1].map(weight => variant(sample(0, 0), weight))
-  days = days_on_plan([sound, skewed].map(day => day.map(visitors => sample(0, visitors))), plan)
-  expect passes(History.new(days, 4, criteria)) == [true, false]
-  expect passes(History.new(days, 5, criteria)) == [true, true]
+  traffic =
+    unsold_days([[100_000, 100_000, 100_000, 100_000, 500], [10_220, 9780, 10_220, 9780, 50]])
+  plan = [200, 200, 200, 200, 1].map(weight => variant(unsold(0), weight))
+  days = days_on_plan(traffic, plan)
+  expect passes(History.new(days, 4, any_gain)) == [true, false]
+  expect passes(History.new(days, 5, any_gain)) == [true, true]
 
-  alone = days_on_plan([skewed.map(visitors => sample(0, visitors))], plan)
-  latest = History.new(alone, 5, criteria).latest()
+  alone = days_on_plan(traffic[1..], plan)
+  latest = History.new(alone, 5, any_gain).latest()
   expect not latest.has_split_passed() and latest.look?.failed_date is none
 }
 
 test "totals that fail can recover, if no date fails alone" {
-  expect passes(history_of([[5180, 4820], [9990, 10_010]], 10)) == [false, true]
+  expect passes(history_of(unsold_days([[5180, 4820], [9990, 10_010]]), 10)) == [false, true]
 }
 
 test "dates that each pass can add up to totals that fail" {
-  expect passes(history_of([[5130, 4870], [0, 0], [5130, 4870]], 3)) == [true, true, false]
+  expect passes(history_of(unsold_days([[5130, 4870], [0, 0], [5130, 4870]]), 3))
+    == [true, true, false]
 }
 
 test "two dates that cancel out still fail, and the earlier is named" {
-  history = history_of([[500, 500], [900, 100], [100, 900]], 3)
+  history = history_of(unsold_days([[500, 500], [900, 100], [100, 900]]), 3)
   expect history.latest().split.has_passed()
   expect history.looks.map(results => results.look?.failed_date) == [none, march(2), march(2)]
 }
@@ -61,8 +57,8 @@ test "no look is stronger than the same totals read once" (seed: u32) {
     sample(size / 4 + rng.below(size / 8), size + rng.below(size.isqrt() * 6))
   })))
 
-  for results in History.new(days, [2, 3, 366][rng.below(3)], criteria).looks {
-    once = Readout.new(results.experiment, criteria)
+  for results in History.new(days, [2, 3, 366][rng.below(3)], any_gain).looks {
+    once = Readout.new(results.experiment, any_gain)
     expect once.has_split_passed() or not results.has_split_passed()
     for at, row in results.rows {
       (evidence, plain) = (row.comparison, once.rows[at].comparison)
@@ -82,8 +78,7 @@ test "each page's first verdict is found, whatever later looks say" {
     [500, 200, 900, 900, 500],
   ]
 
-  days = days_of(sales.map(day => day.map(purchases => sample(purchases, 10_000))))
-  history = History.new(days, 3, criteria)
+  history = history_of(sales.map(day => day.map(purchases => sample(purchases, 10_000))), 3)
   expect history.latest().rows.map(row => row.finding.verdict)
     == [:undecided, :better, :better, :undecided]
   expect List.filled_by(4, row => history.find_first_verdict(row)) == [1, 0, 2, none]

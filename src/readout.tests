@@ -1,5 +1,5 @@
 import ./experiment { Sample }
-import ./helpers { march, sample, variant }
+import ./helpers { any_gain, march, sample, variant }
 
 fn findings(samples: [Sample], min_gain: Points, confidence: Confidence = 95.0) -> List<Finding> {
   experiment = Experiment.new(samples.map(counts => variant(counts)))
@@ -65,7 +65,7 @@ test "a narrow win is lost at just the early looks that its p can't bear, and ke
   planned = each(1, 2, 4, 5, 366)
   number = each(1, planned)
   look = Look { date: march(1), number, planned, failed_date: none }
-  results = Readout.new(experiment, Criteria { min_gain: 0.0, confidence: 95.0 }, look)
+  results = Readout.new(experiment, any_gain, look)
   expect results.rows[0].finding
     == if planned <= 4 or number == planned { :worthwhile_gain } else { :inconclusive }
 }

@@ -1,7 +1,7 @@
 import random
 import ./experiment { Experiment, Sample, Variant, Weight }
-import ./helpers { days_of, march, sample, variant }
-import ./look { Look, Looks }
+import ./helpers { any_gain, days_of, history_of, march, sample, unsold, variant }
+import ./look { Look }
 import ./readout { Confidence, Criteria, Points }
 
 // The report's lines, with one space between their words.
@@ -78,14 +78,14 @@ test "an interval that just clears the gain is shown to clear it" {
 }
 
 test "a split that just fails is shown to be below the alarm level" {
-  lines = lines_for([variant(sample(0, 5165)), variant(sample(0, 4835))])
+  lines = lines_for([variant(unsold(5165)), variant(unsold(4835))])
   expect lines[0] == "Traffic split: FAILED, with an adjusted p below 0.001."
   expect lines.has("page 5165 0 50.00% 51.65% approximate <0.0010")
 }
 
 test "so is a whole split that just fails" {
   // Chi-square is 16.32, and the limit is 16.27.
-  lines = lines_for([10_202, 9798, 10_202, 9798].map(visitors => variant(sample(0, visitors))))
+  lines = lines_for([10_202, 9798, 10_202, 9798].map(visitors => variant(unsold(visitors))))
   expect lines[0] == "Traffic split: FAILED, with a whole-split p below 0.001."
   expect lines[2] == "Whole split: chi-square p <0.0010"
 }
@@ -117,7 +117,7 @@ test "the printed interval gives the printed verdict, however close the gain is 
   digits: Digits,
 ) {
   variants = sales.map(purchases => variant(sample(purchases, 10_000)))
-  results = Readout.new(Experiment.new(variants), Criteria { min_gain: 0.0, confidence: 95.0 })
+  results = Readout.new(Experiment.new(variants), any_gain)
   for row in results.rows {
     for end in [row.comparison.interval.low, row.comparison.interval.high] {
       gain = (100.0 * end.abs()).to_fixed(digits).to_float() else panic("it's a number")
@@ -135,7 +135,7 @@ test "it does too where an end passes zero" {
 
 test "the printed p of a share says whether the split failed" {
   for extra in 1600..1700 {
-    lines = lines_for([variant(sample(0, 500_000 + extra)), variant(sample(0, 500_000 - extra))])
+    lines = lines_for([variant(unsold(500_000 + extra)), variant(unsold(500_000 - extra))])
     row = lines.first_where(line => line.starts_with("page")) else panic("no table")
     printed = row.words().last() else panic("no p")
     p = printed.trim_prefix("<").to_float() else panic("it's a number")
@@ -161,11 +161,6 @@ test "a date that failed silences every page, and is named unless the totals fai
   expect lines[0] == "Traffic split: FAILED, {cause}."
   expect lines[1].starts_with("Visitors weren't divided") and lines[2].starts_with("Whole split")
   expect lines.last_items(5) == List.filled(5, "page undecided the traffic split failed its check")
-}
-
-// Each list has one date's counts.
-fn history_of(counts: [List<Sample>], planned: Looks) -> History {
-  History.new(days_of(counts), planned, Criteria { min_gain: 0.0, confidence: 95.0 })
 }
 
 test "each look has its own decimals, and no effect while a page has no visitors" {

@@ -1,10 +1,10 @@
 import random
 import ./experiment { Count, Weight }
-import ./helpers { is_close, sample, variant }
+import ./helpers { is_close, unsold, variant }
 
 // Each pair is a variant's visitors and its weight.
 fn check_of(traffic: [(Count, Weight)]) -> SplitCheck {
-  check(Experiment.new(traffic.map(((visitors, weight)) => variant(sample(0, visitors), weight))))
+  check(Experiment.new(traffic.map(((visitors, weight)) => variant(unsold(visitors), weight))))
 }
 
 expect check_of([(5164, 1), (4836, 1)]).has_passed()

@@ -4,8 +4,7 @@ import ../main { header, printed, refused, with_tool }
 
 with scenarios
 
-test "a spreadsheet's export is read from a file, at the confidence that's asked for"
-    with scenarios {
+test "a spreadsheet's export is read from a file, at a chosen confidence" with scenarios {
   rows = [
     "\u{feff}Split,Variant,Notes,Purchases,Visitors\r\n",
     "1,Free shipping,new,1110, 30040\r\n",
