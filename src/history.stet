@@ -50,7 +50,7 @@ pub fn History.new(take days: List<Day>, planned: Looks, criteria: Criteria) -> 
     invariant looks.size == at
     invariant failed_date == first_failure(days, date_checks[..at], planned)
 
-    if failed_date is none and not date_checks[at].has_passed(date_alarm_level) {
+    if failed_date is none and date_checks[at].failure(date_alarm_level) is not none {
       failed_date = day.date
     }
 

@@ -45,7 +45,7 @@ test "dates that each pass can add up to totals that fail" {
 
 test "two dates that cancel out still fail, and the earlier is named" {
   history = history_of(unsold_days([[500, 500], [900, 100], [100, 900]]), 3)
-  expect history.latest().split.has_passed()
+  expect history.latest().split.failure() is none
   expect history.looks.map(results => results.look?.failed_date) == [none, march(2), march(2)]
 }
 

@@ -1,9 +1,10 @@
 // Decides each variant's verdict. A Readout can only be made here, and the claims hold for all.
+import time { Date }
 import ./comparison { Comparison, Interval, outsells }
 import ./correction { Correction }
 import ./experiment { Experiment }
 import ./look { Factor, Look, factor }
-import ./split { SplitCheck, has_failed, is_check_of }
+import ./split { SplitCheck, has_failed, has_failed_share, is_check_of }
 
 // Both are in percent, as the user gives them.
 pub type Points = F64 where 0.0 <= it <= 100.0
@@ -24,12 +25,16 @@ pub table Finding | verdict: Verdict {
 
 pub data Row { name: Text, comparison: Comparison, finding: Finding }
 
+// Why a readout's split failed. A date that failed alone is only named if the counts so far pass.
+pub type SplitFailure = so_far(split.Failure) | date(Date)
+
 // There's a row for each variant after the control. An experiment that's read once has no look.
 pub type Readout {
   pub readonly experiment: Experiment,
   pub readonly criteria: Criteria,
   pub readonly look: Look?,
   pub readonly split: SplitCheck,
+  pub readonly split_failure: SplitFailure?,
   pub readonly rows: List<Row>,
 }
   // **No winner when the split fails,** and the split that was checked is this experiment's.
@@ -37,6 +42,10 @@ pub type Readout {
   claim if is_failed_split(@split, @look) {
     every row in @rows { row.finding.verdict == :undecided }
   }
+  // The split's failure is the first that applies of a share, the whole split and a date.
+  claim (@split_failure is not none) == is_failed_split(@split, @look)
+  claim (@split_failure is some(:so_far(_))) == has_failed(@split)
+  claim (@split_failure is some(:so_far(:share))) == has_failed_share(@split, 0.001)
   // **Exact counts.** Each row is about its own variant and the control.
   claim @rows.size == @experiment.variants.size - 1
   claim every at, row in @rows {
@@ -79,11 +88,12 @@ pub spec fn is_failed_split(totals: SplitCheck, look: Look?) -> Bool {
 pub fn Readout.has_split_passed(self) -> Bool {
   claim result == not is_failed_split(@split, @look)
 
-  is_sound(@split, @look)
+  @split_failure is none
 }
 
-fn is_sound(totals: SplitCheck, look: Look?) -> Bool {
-  totals.has_passed() and look?.failed_date is none
+fn find_split_failure(check: SplitCheck, look: Look?) -> SplitFailure? {
+  if check.failure() is some(failure) { return :so_far(failure) }
+  :date(try look?.failed_date)
 }
 
 fn factor_of(look: Look?) -> Factor {
@@ -130,7 +140,8 @@ pub fn Readout.new(experiment: Experiment, criteria: Criteria, look: Look? = non
   claim result.look == look
 
   check = split.check(experiment)
-  is_split_sound = is_sound(check, look)
+  split_failure = find_split_failure(check, look)
+  has_split_passed = split_failure is none
   control = experiment.variants[0]
   others = experiment.variants[1..]
   correction = Correction.new((100.0 - criteria.confidence) / 100.0, others.size, factor_of(look))
@@ -140,16 +151,16 @@ pub fn Readout.new(experiment: Experiment, criteria: Criteria, look: Look? = non
     invariant every row in rows { identical(row.comparison.correction, correction) }
 
     evidence = Comparison.new(control.sample, variant.sample, correction)
-    finding = judge(is_split_sound, evidence.interval.low, evidence.interval.high, min_gain)
+    finding = judge(has_split_passed, evidence.interval.low, evidence.interval.high, min_gain)
     rows.push(Row { name: variant.name, comparison: evidence, finding })
   }
 
-  Readout { experiment, criteria, look, split: check, rows }
+  Readout { experiment, criteria, look, split: check, split_failure, rows }
 }
 
 // `low` and `high` are an interval's ends. They can be in any unit, if `min_gain` is in it too.
-pub fn judge(is_split_sound: Bool, low: F64, high: F64, min_gain: F64) -> Finding {
-  if not is_split_sound { return :split_failed }
+pub fn judge(has_split_passed: Bool, low: F64, high: F64, min_gain: F64) -> Finding {
+  if not has_split_passed { return :split_failed }
 
   if low > min_gain { return :worthwhile_gain }
   if high < 0.0 { return :loss }

@@ -14,9 +14,9 @@ const running_totals_warning =
 // The five sections about an experiment that's read once.
 pub fn render(results: Readout) -> Text {
   // The report is its sections and nothing else, so their claims are about what's printed.
-  claim result == split_summary(results.split, results.look) + "\n" + second_to_fifth(results)
+  claim result == split_summary(results) + "\n" + second_to_fifth(results)
 
-  split_summary(results.split, results.look) + "\n" + second_to_fifth(results)
+  split_summary(results) + "\n" + second_to_fifth(results)
 }
 
 pub fn render_history(history: History) -> Text {
@@ -43,12 +43,10 @@ pub fn render_with_first_verdicts(history: History) -> Text {
 
 fn daily_opening(history: History) -> Text {
   // The warning only adds a line to the end of the latest look's own opening.
-  spec newest = history.looks[history.looks.size - 1]
-  spec own = split_summary(newest.split, newest.look)
+  spec own = split_summary(history.looks[history.looks.size - 1])
   claim result == own or result == own + running_totals_warning + "\n"
 
-  latest = history.latest()
-  summary = split_summary(latest.split, latest.look)
+  summary = split_summary(history.latest())
   if not look_like_running_totals(history.days) { return summary }
   summary + running_totals_warning + "\n"
 }

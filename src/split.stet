@@ -14,6 +14,9 @@ pub data Share { plain: ShareTest, adjusted_p: Probability }
 // The test of the whole split, or why there's none.
 pub type WholeTest = chi_square(Probability) | two_variants | small_counts
 
+// Which check failed. If both did, it's a share.
+pub type Failure = share | whole
+
 // There's a share for each variant, in order.
 pub type SplitCheck { pub readonly shares: List<Share>, pub readonly whole: WholeTest }
   // **The correction never makes a result stronger.**
@@ -40,7 +43,7 @@ fn large_shares(shares: [Share]) -> List<ShareTest> {
 
 pub fn SplitCheck.left_out_count(self) -> Int { @shares.size - large_shares(@shares).size }
 
-// The rule as README.md words it, apart from the code's `has_passed` and `alarm_level`.
+// The rule as README.md words it, apart from the code's `failure` and `alarm_level`.
 pub spec fn has_failed(split: SplitCheck) -> Bool { has_failed_at(split, 0.001) }
 
 pub spec fn has_failed_at(split: SplitCheck, level: F64) -> Bool {
@@ -62,17 +65,13 @@ pub spec fn is_check_of(split: SplitCheck, experiment: Experiment) -> Bool {
   }
 }
 
-pub fn SplitCheck.has_passed(self, level: Probability = alarm_level) -> Bool {
-  claim result == not has_failed_at(self, level)
+pub fn SplitCheck.failure(self, level: Probability = alarm_level) -> Failure? {
+  claim (result is not none) == has_failed_at(self, level)
+  claim (result is some(:share)) == has_failed_share(self, level)
 
-  if @whole is :chi_square(p) and p < level { return false }
-  @have_shares_passed(level)
-}
-
-pub fn SplitCheck.have_shares_passed(self, level: Probability = alarm_level) -> Bool {
-  claim result == not has_failed_share(self, level)
-
-  @shares.all(share => share.adjusted_p >= level)
+  if @shares.any(share => share.adjusted_p < level) { return :share }
+  if @whole is :chi_square(p) and p < level { return :whole }
+  none
 }
 
 pub fn check(experiment: Experiment) -> SplitCheck {

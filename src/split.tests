@@ -7,19 +7,19 @@ fn check_of(traffic: [(Count, Weight)]) -> SplitCheck {
   check(Experiment.new(traffic.map(((visitors, weight)) => variant(unsold(visitors), weight))))
 }
 
-expect check_of([(5164, 1), (4836, 1)]).has_passed()
-expect not check_of([(5165, 1), (4835, 1)]).has_passed()
-expect check_of([(9000, 9), (1000, 1)]).has_passed()
-expect not check_of([(1000, 9), (9000, 1)]).has_passed()
-expect check_of([(0, 1), (0, 1)]).has_passed()
+expect check_of([(5164, 1), (4836, 1)]).failure() is none
+expect check_of([(5165, 1), (4835, 1)]).failure() is some(:share)
+expect check_of([(9000, 9), (1000, 1)]).failure() is none
+expect check_of([(1000, 9), (9000, 1)]).failure() is some(:share)
+expect check_of([(0, 1), (0, 1)]).failure() is none
 
 // Ten heads in a row have a two-sided chance of 1 in 512, and eleven of 1 in 1,024.
-expect check_of([(10, 1), (0, 1)]).has_passed()
-expect not check_of([(11, 1), (0, 1)]).has_passed()
+expect check_of([(10, 1), (0, 1)]).failure() is none
+expect check_of([(11, 1), (0, 1)]).failure() is some(:share)
 
 test "one starved variant fails the split, and is the one that's flagged" {
   split = check_of([(49_500, 99), (49_500, 99), (20, 2)])
-  expect not split.has_passed()
+  expect split.failure() is some(:share)
   expect split.shares.map(share => share.plain.method) == [:approximate, :approximate, :exact]
   expect split.shares.map(share => share.adjusted_p < alarm_level) == [false, false, true]
 }
@@ -64,7 +64,8 @@ test "a split passes just when each share and the whole are near enough to the p
 
     split = check_of(traffic)
     is_each_near = split.shares.all(share => share.adjusted_p >= 0.001)
-    expect split.has_passed() == (is_each_near and chi_square <= critical_values[traffic.size - 3])
+    expect (split.failure() is none)
+      == (is_each_near and chi_square <= critical_values[traffic.size - 3])
   }
 }
 
@@ -94,7 +95,7 @@ test "variants with small counts never change the whole split's p" (seed: u32) {
 test "a share that fails isn't excused by a whole split that passes" {
   split = check_of(List.filled_by(10, at => (if at == 0 { 10_405 } else { 9955 }, 1)))
   expect split.whole is :chi_square(p) and p > 0.03
-  expect not split.has_passed()
+  expect split.failure() is some(:share)
 }
 
 // A count is small from 99 down, whether it's observed or expected.

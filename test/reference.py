@@ -143,14 +143,14 @@ def check_report(text, code, sections, rows, gain, confidence, factor=1, failed_
 
     total, whole = sum(row[0] for row in rows), sum(row[2] for row in rows)
     assert traffic[-1][:2] == ["Total", str(total)]
-    is_sound = True
+    has_split_passed = True
     for (n, _, weight), line in zip(rows, traffic[1:-1], strict=True):
         method, p = share_test(n, total, weight, whole)
         p = min(1, p * (1 if len(rows) == 2 else len(rows)))
         assert (line[1], line[5]) == (str(n), method), text
         check_p(line[6], p)
-        is_sound = is_sound and p >= 0.001
-    outcome = "passed" if is_sound else "FAILED, with an adjusted p below 0.001."
+        has_split_passed = has_split_passed and p >= 0.001
+    outcome = "passed" if has_split_passed else "FAILED, with an adjusted p below 0.001."
     p, left_out = whole_split_test(rows)
     if len(rows) == 2:
         assert summary[-1][0] != "Whole", text
@@ -164,11 +164,11 @@ def check_report(text, code, sections, rows, gain, confidence, factor=1, failed_
         check_p(printed, p)
         if left_out:
             tiny_outcomes.add((noun, p < 0.001))
-        if is_sound and p < 0.001:
-            is_sound, outcome = False, "FAILED, with a whole-split p below 0.001."
-    if is_sound and failed_date:
-        is_sound, outcome = False, f"FAILED, on {failed_date}."
-    assert code == (0 if is_sound else 1), text
+        if has_split_passed and p < 0.001:
+            has_split_passed, outcome = False, "FAILED, with a whole-split p below 0.001."
+    if has_split_passed and failed_date:
+        has_split_passed, outcome = False, f"FAILED, on {failed_date}."
+    assert code == (0 if has_split_passed else 1), text
     assert summary[0][2:] == outcome.split(), text
 
     (n0, x0, _), others = rows[0], rows[1:]
@@ -193,9 +193,9 @@ def check_report(text, code, sections, rows, gain, confidence, factor=1, failed_
         check_lower_limit(method, (x0, n0, x1, n1), -high, tail)
         failed = "undecided the traffic split failed its check"
         words = " ".join(verdict[1:])
-        assert words == (finding(low, high, gain) if is_sound else failed), text
+        assert words == (finding(low, high, gain) if has_split_passed else failed), text
         wordings.add(words)
-        seen.add((method, verdict[1] if is_sound else "split failed"))
+        seen.add((method, verdict[1] if has_split_passed else "split failed"))
     return seen
 
 

@@ -19,11 +19,10 @@ pub fn decimal_places(results: Readout) -> Places {
 // It judges as a reader would, by the printed ends and the gain, which are all in percentage
 // points.
 fn shows_findings(results: Readout, places: Places) -> Bool {
-  is_split_sound = results.has_split_passed()
   results.rows.all(row => {
     low = printed_points(row.comparison.interval.low, places)
     high = printed_points(row.comparison.interval.high, places)
-    readout.judge(is_split_sound, low, high, results.criteria.min_gain) == row.finding
+    readout.judge(results.has_split_passed(), low, high, results.criteria.min_gain) == row.finding
   })
 }
 

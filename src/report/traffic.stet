@@ -1,33 +1,29 @@
 // The first two sections, which say whether visitors were divided as planned.
 import ../experiment { Experiment }
-import ../look { Look }
-import ../readout { is_failed_split }
+import ../readout { Readout, is_failed_split }
 import ../split { SplitCheck, has_failed, has_failed_share, is_check_of }
 import ./layout { Table, left, right }
 import ./numbers { percent, split_p_text }
 
-pub fn split_summary(check: SplitCheck, look: Look?) -> Text {
+pub fn split_summary(results: Readout) -> Text {
   claim result.starts_with(
-    if has_failed_share(check, 0.001) {
+    if has_failed_share(results.split, 0.001) {
       "Traffic split: FAILED, with an adjusted p"
-    } else if has_failed(check) {
+    } else if has_failed(results.split) {
       "Traffic split: FAILED, with a whole-split p"
-    } else if is_failed_split(check, look) {
+    } else if is_failed_split(results.split, results.look) {
       "Traffic split: FAILED, on "
     } else {
       "Traffic split: passed\n"
     }
   )
 
-  whole = whole_split_line(check)
-  cause = if not check.have_shares_passed() {
-    "with an adjusted p below {split.alarm_level}"
-  } else if not check.has_passed() {
-    "with a whole-split p below {split.alarm_level}"
-  } else if look?.failed_date is some(date) {
-    "on {date}"
-  } else {
-    return "Traffic split: passed\n{whole}"
+  whole = whole_split_line(results.split)
+  failure = results.split_failure else return "Traffic split: passed\n{whole}"
+  cause = match failure {
+    :so_far(:share) => "with an adjusted p below {split.alarm_level}"
+    :so_far(:whole) => "with a whole-split p below {split.alarm_level}"
+    :date(date) => "on {date}"
   }
 
   """
