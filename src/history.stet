@@ -63,7 +63,7 @@ pub fn History.new(take days: List<Day>, planned: Looks, criteria: Criteria) -> 
 
 pub fn History.latest(self) -> read Readout { @looks[@looks.size - 1] }
 
-// The position of the earliest look that called the variant in its `row` better or worse.
-pub fn History.find_first_verdict(self, row: Size) -> Size? {
-  @looks.find_where(results => results.rows[row].finding.verdict != :undecided)
+// The index of the earliest look that called the challenger at `position` better or worse.
+pub fn History.find_first_verdict(self, position: Size) -> Size? {
+  @looks.find_where(results => results.challengers[position].finding.verdict != :undecided)
 }

@@ -60,12 +60,12 @@ test "no look is stronger than the same totals read once" (seed: u32) {
   for results in History.new(days, [2, 3, 366][rng.below(3)], any_gain).looks {
     once = Readout.new(results.experiment, any_gain)
     expect once.has_split_passed() or not results.has_split_passed()
-    for at, row in results.rows {
-      (evidence, plain) = (row.comparison, once.rows[at].comparison)
+    for at, page in results.challengers {
+      (evidence, plain) = (page.comparison, once.challengers[at].comparison)
       expect evidence.p == plain.p and evidence.adjusted_p >= plain.adjusted_p
       expect evidence.interval.low < plain.interval.low
       expect evidence.interval.high > plain.interval.high
-      expect row.finding.verdict is :undecided or row.finding == once.rows[at].finding
+      expect page.finding.verdict is :undecided or page.finding == once.challengers[at].finding
     }
   }
 }
@@ -79,7 +79,7 @@ test "each page's first verdict is found, whatever later looks say" {
   ]
 
   history = history_of(sales.map(day => day.map(purchases => sample(purchases, 10_000))), 3)
-  expect history.latest().rows.map(row => row.finding.verdict)
+  expect history.latest().challengers.map(page => page.finding.verdict)
     == [:undecided, :better, :better, :undecided]
-  expect List.filled_by(4, row => history.find_first_verdict(row)) == [1, 0, 2, none]
+  expect List.filled_by(4, position => history.find_first_verdict(position)) == [1, 0, 2, none]
 }

@@ -23,61 +23,69 @@ pub table Finding | verdict: Verdict {
   split_failed    | :undecided
 }
 
-pub data Row { name: Text, comparison: Comparison, finding: Finding }
+// A variant other than the control, and what was found about it.
+pub data Challenger { name: Text, comparison: Comparison, finding: Finding }
 
 // Why a readout's split failed. A date that failed alone is only named if the counts so far pass.
 pub type SplitFailure = so_far(split.Failure) | date(Date)
 
-// There's a row for each variant after the control. An experiment that's read once has no look.
+// The challengers are in the experiment's order. An experiment that's read once has no look.
 pub type Readout {
   pub readonly experiment: Experiment,
   pub readonly criteria: Criteria,
   pub readonly look: Look?,
   pub readonly split: SplitCheck,
   pub readonly split_failure: SplitFailure?,
-  pub readonly rows: List<Row>,
+  pub readonly challengers: List<Challenger>,
 }
   // **No winner when the split fails,** and the split that was checked is this experiment's.
   claim is_check_of(@split, @experiment)
   claim if is_failed_split(@split, @look) {
-    every row in @rows { row.finding.verdict == :undecided }
+    every page in @challengers { page.finding.verdict == :undecided }
   }
   // The split's failure is the first that applies of a share, the whole split and a date.
   claim (@split_failure is not none) == is_failed_split(@split, @look)
   claim (@split_failure is some(:so_far(_))) == has_failed(@split)
   claim (@split_failure is some(:so_far(:share))) == has_failed_share(@split, 0.001)
-  // **Exact counts.** Each row is about its own variant and the control.
-  claim @rows.size == @experiment.variants.size - 1
-  claim every at, row in @rows {
-    row.name == @experiment.variants[at + 1].name
-      and row.comparison.variant == @experiment.variants[at + 1].sample
-      and row.comparison.control == @experiment.variants[0].sample
+  // **Exact counts.** Each challenger has its own counts and the control's.
+  claim @challengers.size == @experiment.variants.size - 1
+  claim every at, page in @challengers {
+    page.name == @experiment.variants[at + 1].name
+      and page.comparison.variant == @experiment.variants[at + 1].sample
+      and page.comparison.control == @experiment.variants[0].sample
   }
-  // **Every row is corrected for the real number of comparisons** and for its look, at the
+  // **Every challenger is corrected for the real number of comparisons** and for its look, at the
   // confidence asked for.
-  claim every row in @rows {
-    row.comparison.correction.comparisons == @experiment.variants.size - 1
-      and row.comparison.correction.multiplier == @rows.size * factor_of(@look)
-      and row.comparison.correction.error_rate == (100.0 - @criteria.confidence) / 100.0
+  claim every page in @challengers {
+    page.comparison.correction.comparisons == @experiment.variants.size - 1
+      and page.comparison.correction.multiplier == @challengers.size * factor_of(@look)
+      and page.comparison.correction.error_rate == (100.0 - @criteria.confidence) / 100.0
   }
-  claim every row in @rows { is_supported(row.finding.verdict, row.comparison, @criteria) }
+  claim every page in @challengers {
+    is_supported(page.finding.verdict, page.comparison, @criteria)
+  }
   // **No winner that its own test doesn't support.**
-  claim every row in @rows {
-    if row.finding.verdict != :undecided {
-      row.comparison.adjusted_p < (100.0 - @criteria.confidence) / 100.0
+  claim every page in @challengers {
+    if page.finding.verdict != :undecided {
+      page.comparison.adjusted_p < (100.0 - @criteria.confidence) / 100.0
     }
   }
   // When the split passes, no verdict that an interval supports is held back.
   claim if not is_failed_split(@split, @look) {
-    every row in @rows {
-      if row.finding.verdict == :undecided {
-        not is_supported(:better, row.comparison, @criteria)
-          and not is_supported(:worse, row.comparison, @criteria)
+    every page in @challengers {
+      if page.finding.verdict == :undecided {
+        not is_supported(:better, page.comparison, @criteria)
+          and not is_supported(:worse, page.comparison, @criteria)
       }
     }
   }
-  claim every row in @rows {
-    is_true_finding(row.finding, is_failed_split(@split, @look), row.comparison.interval, @criteria)
+  claim every page in @challengers {
+    is_true_finding(
+      page.finding,
+      is_failed_split(@split, @look),
+      page.comparison.interval,
+      @criteria,
+    )
   }
 
 // The totals fail their checks, or a date so far has failed alone.
@@ -146,16 +154,16 @@ pub fn Readout.new(experiment: Experiment, criteria: Criteria, look: Look? = non
   others = experiment.variants[1..]
   correction = Correction.new((100.0 - criteria.confidence) / 100.0, others.size, factor_of(look))
   min_gain = criteria.min_gain / 100.0
-  var rows = List<Row>()
+  var challengers = List<Challenger>()
   for variant in others {
-    invariant every row in rows { identical(row.comparison.correction, correction) }
+    invariant every page in challengers { identical(page.comparison.correction, correction) }
 
     evidence = Comparison.new(control.sample, variant.sample, correction)
     finding = judge(has_split_passed, evidence.interval.low, evidence.interval.high, min_gain)
-    rows.push(Row { name: variant.name, comparison: evidence, finding })
+    challengers.push(Challenger { name: variant.name, comparison: evidence, finding })
   }
 
-  Readout { experiment, criteria, look, split: check, split_failure, rows }
+  Readout { experiment, criteria, look, split: check, split_failure, challengers }
 }
 
 // `low` and `high` are an interval's ends. They can be in any unit, if `min_gain` is in it too.

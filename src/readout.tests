@@ -3,7 +3,7 @@ import ./helpers { any_gain, march, sample, variant }
 
 fn findings(samples: [Sample], min_gain: Points, confidence: Confidence = 95.0) -> List<Finding> {
   experiment = Experiment.new(samples.map(counts => variant(counts)))
-  Readout.new(experiment, Criteria { min_gain, confidence }).rows.map(row => row.finding)
+  Readout.new(experiment, Criteria { min_gain, confidence }).challengers.map(page => page.finding)
 }
 
 test "the smallest gain decides what an interval of 0.49 to 1.51 points is worth" {
@@ -54,9 +54,9 @@ test "there's no winner where the exact test's p is just too high" {
   // Fisher's p is 2 * 100 / 19,960, which is 0.01002.
   (many, few) = (variant(sample(0, 19_860), 199), variant(sample(1, 100)))
   experiment = Experiment.new(if each(true, false) { [many, few] } else { [few, many] })
-  [row] = Readout.new(experiment, Criteria { min_gain: 0.0, confidence: 99.0 }).rows
+  [page] = Readout.new(experiment, Criteria { min_gain: 0.0, confidence: 99.0 }).challengers
     else panic("there are two variants")
-  expect row.comparison.adjusted_p > 0.01 and row.finding == :inconclusive
+  expect page.comparison.adjusted_p > 0.01 and page.finding == :inconclusive
 }
 
 test "a narrow win is lost at just the early looks that its p can't bear, and kept at the last" {
@@ -66,6 +66,6 @@ test "a narrow win is lost at just the early looks that its p can't bear, and ke
   number = each(1, planned)
   look = Look { date: march(1), number, planned, failed_date: none }
   results = Readout.new(experiment, any_gain, look)
-  expect results.rows[0].finding
+  expect results.challengers[0].finding
     == if planned <= 4 or number == planned { :worthwhile_gain } else { :inconclusive }
 }

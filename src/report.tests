@@ -118,8 +118,8 @@ test "the printed interval gives the printed verdict, however close the gain is 
 ) {
   variants = sales.map(purchases => variant(sample(purchases, 10_000)))
   results = Readout.new(Experiment.new(variants), any_gain)
-  for row in results.rows {
-    for end in [row.comparison.interval.low, row.comparison.interval.high] {
+  for page in results.challengers {
+    for end in [page.comparison.interval.low, page.comparison.interval.high] {
       gain = (100.0 * end.abs()).to_fixed(digits).to_float() else panic("it's a number")
       expect_words_match_numbers(variants, gain)
     }

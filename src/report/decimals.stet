@@ -6,8 +6,8 @@ import ./numbers { Places, points }
 // as zero, and enough that the printed intervals give the same findings as the real ones.
 pub fn decimal_places(results: Readout) -> Places {
   var places: Places = 2
-  for row in results.rows {
-    width = 100.0 * (row.comparison.interval.high - row.comparison.interval.low)
+  for page in results.challengers {
+    width = 100.0 * (page.comparison.interval.high - page.comparison.interval.low)
     while places < 13 and width * F64(10).powi(places) < 10.0 { places += 1 }
   }
 
@@ -19,10 +19,10 @@ pub fn decimal_places(results: Readout) -> Places {
 // It judges as a reader would, by the printed ends and the gain, which are all in percentage
 // points.
 fn shows_findings(results: Readout, places: Places) -> Bool {
-  results.rows.all(row => {
-    low = printed_points(row.comparison.interval.low, places)
-    high = printed_points(row.comparison.interval.high, places)
-    readout.judge(results.has_split_passed(), low, high, results.criteria.min_gain) == row.finding
+  results.challengers.all(page => {
+    low = printed_points(page.comparison.interval.low, places)
+    high = printed_points(page.comparison.interval.high, places)
+    readout.judge(results.has_split_passed(), low, high, results.criteria.min_gain) == page.finding
   })
 }
 

@@ -6,7 +6,7 @@ import ./layout { Table, left, right }
 import ./numbers { Figures, p_text, points, rate_text }
 
 pub fn criteria_summary(results: Readout) -> Text {
-  // **It names the criteria that were used,** as the Readout's claims tie every row to these.
+  // **It names the criteria that were used,** as the Readout's claims tie every result to these.
   spec used = results.criteria
   spec others = results.experiment.variants.size - 1
   claim result
@@ -17,7 +17,7 @@ pub fn criteria_summary(results: Readout) -> Text {
       + "Smallest gain worth having: {used.min_gain.without_exponent()}.\n"
 
   confidence = results.criteria.confidence.without_exponent()
-  comparisons = results.rows.size.with_noun("comparison", "comparisons")
+  comparisons = results.challengers.size.with_noun("comparison", "comparisons")
   """
     Effects are in percentage points, against the first row.
     Intervals: {confidence}% confidence, corrected for {comparisons}.
@@ -32,20 +32,20 @@ fn look_line(look: Look?) -> Text {
 }
 
 pub fn effect_table(results: Readout) -> Table {
-  claim result.rows.size == results.rows.size + 2
+  claim result.rows.size == results.challengers.size + 2
   claim result.rows[0] == ["Variant", "Rate", "Effect", "Low", "High", "Test", "p", "Adjusted p"]
   claim result.rows[1].size > 0 and result.rows[1][0] == results.experiment.variants[0].name
 
   // **The interval shown is the one that decided the verdict,** and each p is in its own column.
   spec shown = decimal_places(results)
-  claim every at, row in results.rows {
+  claim every at, page in results.challengers {
     result.rows[at + 2] is [name, _, _, low, high, method, p, adjusted_p]
-      and name == row.name
-      and low == points(row.comparison.interval.low, shown)
-      and high == points(row.comparison.interval.high, shown)
-      and method == row.comparison.method.name
-      and p == p_text(row.comparison.p)
-      and adjusted_p == p_text(row.comparison.adjusted_p)
+      and name == page.name
+      and low == points(page.comparison.interval.low, shown)
+      and high == points(page.comparison.interval.high, shown)
+      and method == page.comparison.method.name
+      and p == p_text(page.comparison.p)
+      and adjusted_p == p_text(page.comparison.adjusted_p)
   }
 
   places = decimal_places(results)
@@ -62,11 +62,11 @@ pub fn effect_table(results: Readout) -> Table {
   ])
 
   section.rows.push([control.name, rate_text(control.sample, places)])
-  for row in results.rows {
-    evidence = row.comparison
+  for page in results.challengers {
+    evidence = page.comparison
     figures = Figures.new(evidence, places)
     section.rows.push([
-      row.name,
+      page.name,
       rate_text(evidence.variant, places),
       figures.effect,
       figures.low,

@@ -6,23 +6,25 @@ import ./layout { Table, left, right }
 pub fn first_verdict_table(history: History) -> Table {
   spec newest = history.looks[history.looks.size - 1]
   spec is_failed = is_failed_split(newest.split, newest.look)
-  claim result.rows.size == newest.rows.size + 1
+  claim result.rows.size == newest.challengers.size + 1
   claim result.rows[0] == ["Variant", "First verdict", "Date", "Look", "Visitors"]
 
   // **If the latest split fails, every row is withheld,** whether or not it had a verdict.
   claim if is_failed {
-    every position, row in newest.rows { result.rows[position + 1] == [row.name, "withheld"] }
+    every position, page in newest.challengers {
+      result.rows[position + 1] == [page.name, "withheld"]
+    }
   }
 
   // **Otherwise it's the earliest that a look's own report gave,** and none is held back.
   claim if not is_failed {
-    every position, row in newest.rows {
-      is_true_first_verdict(result.rows[position + 1], row.name, position, history)
+    every position, page in newest.challengers {
+      is_true_first_verdict(result.rows[position + 1], page.name, position, history)
     }
   }
 
   // **A row only says none if no look gave that page a verdict,** whatever became of the split.
-  claim every position in 0..newest.rows.size {
+  claim every position in 0..newest.challengers.size {
     if result.rows[position + 1].get(1) == "none" { has_no_verdict(history.looks, position) }
   }
 
@@ -35,20 +37,20 @@ pub fn first_verdict_table(history: History) -> Table {
     right("Look"),
     right("Visitors"),
   ])
-  for position, row in latest.rows {
+  for position, page in latest.challengers {
     if is_withheld {
-      section.rows.push([row.name, "withheld"])
+      section.rows.push([page.name, "withheld"])
     } else if history.find_first_verdict(position) is some(at) {
       first = history.looks[at]
       section.rows.push([
-        row.name,
-        first.rows[position].finding.verdict.name,
+        page.name,
+        first.challengers[position].finding.verdict.name,
         "{history.days[at].date}",
         "{at + 1}",
         "{first.experiment.total.visitors}",
       ])
     } else {
-      section.rows.push([row.name, "none"])
+      section.rows.push([page.name, "none"])
     }
   }
 
@@ -61,9 +63,9 @@ spec fn is_true_first_verdict(cells: [Text], name: Str, position: Int, history: 
     [shown, verdict] =>
       shown == name and verdict == "none" and has_no_verdict(history.looks, position)
     [shown, verdict, date, number, visitors] => shown == name and any at, own in history.looks {
-      own.rows.get(position) is some(row)
-        and row.finding.verdict != :undecided
-        and verdict == row.finding.verdict.name
+      own.challengers.get(position) is some(page)
+        and page.finding.verdict != :undecided
+        and verdict == page.finding.verdict.name
         and date == "{history.days[at].date}"
         and number == "{at + 1}"
         and visitors == "{own.experiment.total.visitors}"
@@ -75,6 +77,6 @@ spec fn is_true_first_verdict(cells: [Text], name: Str, position: Int, history: 
 
 spec fn has_no_verdict(looks: [Readout], position: Int) -> Bool {
   every own in looks {
-    own.rows.get(position) is some(row) and row.finding.verdict == :undecided
+    own.challengers.get(position) is some(page) and page.finding.verdict == :undecided
   }
 }

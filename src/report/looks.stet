@@ -37,35 +37,35 @@ pub fn history_table(history: History) -> Table {
 fn look_rows(results: Readout, is_withheld: Bool) -> List<List<Text>> {
   // **Each row shows what that look's own report would.** Later dates can only withhold a verdict.
   spec shown = decimal_places(results)
-  claim result.size == results.rows.size
-  claim every at, row in results.rows {
+  claim result.size == results.challengers.size
+  claim every at, page in results.challengers {
     result[at] is [_, visitors, outcome, name, _, low, high, adjusted_p, verdict]
       and visitors == "{results.experiment.total.visitors}"
       and outcome
         == (if is_failed_split(results.split, results.look) { "FAILED" } else { "passed" })
-      and name == row.name
-      and low == points(row.comparison.interval.low, shown)
-      and high == points(row.comparison.interval.high, shown)
-      and adjusted_p == p_text(row.comparison.adjusted_p)
-      and verdict == if is_withheld { "undecided" } else { row.finding.verdict.name }
+      and name == page.name
+      and low == points(page.comparison.interval.low, shown)
+      and high == points(page.comparison.interval.high, shown)
+      and adjusted_p == p_text(page.comparison.adjusted_p)
+      and verdict == if is_withheld { "undecided" } else { page.finding.verdict.name }
   }
 
   look = results.look else panic("each of a history's readouts has a look")
   places = decimal_places(results)
   split_text = if results.has_split_passed() { "passed" } else { "FAILED" }
   var rows = List<List<Text>>()
-  for row in results.rows {
-    figures = Figures.new(row.comparison, places)
+  for page in results.challengers {
+    figures = Figures.new(page.comparison, places)
     rows.push([
       "{look.date}",
       "{results.experiment.total.visitors}",
       split_text,
-      row.name,
+      page.name,
       figures.effect,
       figures.low,
       figures.high,
       figures.adjusted_p,
-      if is_withheld { "undecided" } else { row.finding.verdict.name },
+      if is_withheld { "undecided" } else { page.finding.verdict.name },
     ])
   }
 

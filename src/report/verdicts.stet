@@ -13,15 +13,15 @@ pub fn verdict_table(results: Readout) -> Table {
   }
 
   // **The words beside each name are true** of that variant.
-  claim every at, row in results.rows {
+  claim every at, page in results.challengers {
     result.rows[at + 1] is [name, verdict, why]
       and name == results.experiment.variants[at + 1].name
-      and is_true_wording(verdict, why, row.comparison, results)
+      and is_true_wording(verdict, why, page.comparison, results)
   }
 
   var section = Table.new([left("Variant"), left("Verdict"), left("Why")])
-  for row in results.rows {
-    section.rows.push([row.name, row.finding.verdict.name, reason(row.finding)])
+  for page in results.challengers {
+    section.rows.push([page.name, page.finding.verdict.name, reason(page.finding)])
   }
 
   section
