@@ -5,7 +5,7 @@ import ./experiment { Experiment, Problem, Sample, Variant }
 // One variant's new counts on one date. `variant` is its position in the experiment.
 pub data Entry { date: Date, variant: Size, sample: Sample }
 
-// A date's own counts, and the totals up to and including it.
+// A date's own counts, and the counts so far, up to and including it.
 pub data Day { date: Date, alone: Experiment, so_far: Experiment }
 
 // The distinct dates, oldest first.
@@ -110,9 +110,9 @@ pub fn add_up(entries: [Entry], variant_count: Size) -> List<Sample> {
   sums
 }
 
-// Whether the user seems to have given each date's totals so far as its own counts. It's only a
+// Whether the user seems to have given the counts so far as each date's own. It's only a
 // guess, since traffic that keeps growing looks the same.
-pub fn look_like_running_totals(days: [Day]) -> Bool {
+pub fn resemble_running_totals(days: [Day]) -> Bool {
   if days.size < 3 { return false }
 
   for at in 1..days.size {

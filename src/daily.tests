@@ -9,7 +9,7 @@ fn samples(experiment: Experiment) -> List<Sample> { experiment.variants.map(pag
 
 fn two_pages() -> List<Variant> { [variant(sample(7, 7), 3), variant(sample(7, 7), 1)] }
 
-test "a day has its own counts and the totals so far, and a missing entry is zero" {
+test "a day has its own counts and those so far, and a missing entry is zero" {
   entries = [
     entry(4, 1, sample(100, 1000)),
     entry(1, 1, sample(2, 20)),
@@ -37,7 +37,7 @@ test "visitors add up to the largest Int and no further, in one variant or acros
 }
 
 fn is_warned_of(traffic: [List<Count>]) -> Bool {
-  look_like_running_totals(days_of(unsold_days(traffic)))
+  resemble_running_totals(days_of(unsold_days(traffic)))
 }
 
 // It takes three dates, and twice the visitors on all pages together. A count may stay level.
@@ -53,9 +53,9 @@ expect is_warned_of([[10, 0], [30], [40, 40]])
 
 test "one count that falls, on any date and page, rules running totals out" {
   var counts = List.filled_by(4, at => List.filled(3, sample(10 * (at + 1), 100 * (at + 1))))
-  expect look_like_running_totals(days_of(counts))
+  expect resemble_running_totals(days_of(counts))
 
   (at, page) = (each(1..4), each(0..3))
   counts[at][page] = each(sample(10 * at - 1, 100 * at), sample(10 * at, 100 * at - 1))
-  expect not look_like_running_totals(days_of(counts))
+  expect not resemble_running_totals(days_of(counts))
 }

@@ -18,7 +18,7 @@ pub type History {
   claim @days[@days.size - 1].alone.total.visitors > 0
   claim @date_checks.size == @days.size and @looks.size == @days.size
   claim every at, day in @days { is_check_of(@date_checks[at], day.alone) }
-  // **Each date is one look at the totals so far,** and takes its own share of the error.
+  // **Each date is one look at the counts so far,** and takes its own share of the error.
   claim every at, results in @looks {
     results.experiment == @days[at].so_far
       and results.look is some(look)

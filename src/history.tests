@@ -20,7 +20,7 @@ test "that goes for its whole split too" {
   expect passes(history_of(traffic, 5)) == [true, true]
 }
 
-test "a tiny variant hides it neither on a date nor in the totals" {
+test "a tiny variant hides it neither on a date nor in the counts so far" {
   // The same four pages, with one whose plan is for about 50 visitors on the second date.
   traffic =
     unsold_days([[100_000, 100_000, 100_000, 100_000, 500], [10_220, 9780, 10_220, 9780, 50]])
@@ -34,11 +34,11 @@ test "a tiny variant hides it neither on a date nor in the totals" {
   expect not latest.has_split_passed() and latest.look?.failed_date is none
 }
 
-test "totals that fail can recover, if no date fails alone" {
+test "counts so far that fail can recover, if no date fails alone" {
   expect passes(history_of(unsold_days([[5180, 4820], [9990, 10_010]]), 10)) == [false, true]
 }
 
-test "dates that each pass can add up to totals that fail" {
+test "dates that each pass can add up to counts that fail" {
   expect passes(history_of(unsold_days([[5130, 4870], [0, 0], [5130, 4870]]), 3))
     == [true, true, false]
 }
@@ -49,7 +49,7 @@ test "two dates that cancel out still fail, and the earlier is named" {
   expect history.looks.map(results => results.look?.failed_date) == [none, march(2), march(2)]
 }
 
-test "no look is stronger than the same totals read once" (seed: u32) {
+test "no look is stronger than the same counts read once" (seed: u32) {
   set_time_limit(120s)
   var rng = random.new(seed)
   (size, variants) = ([20, 1000, 100_000][rng.below(3)], 2 + rng.below(2))

@@ -226,7 +226,7 @@ test "daily rows need two variants, and visitors that can be counted" {
     == "the visitors add up to more than can be counted"
 }
 
-test "only a variant's totals over the whole file can make it the sum of the others" {
+test "only a variant's counts over the whole file can make it the sum of the others" {
   later = "2027-03-02,a,10,1,1\n2027-03-02,b,10,1,1\n"
   expect daily_refusal("{first_day}2027-03-01,c,100,12,2\n{later}") == "accepted"
 

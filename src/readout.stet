@@ -88,9 +88,9 @@ pub type Readout {
     )
   }
 
-// The totals fail their checks, or a date so far has failed alone.
-pub spec fn is_failed_split(totals: SplitCheck, look: Look?) -> Bool {
-  has_failed(totals) or (look is some(taken) and taken.failed_date is not none)
+// The counts so far fail their checks, or one of their dates has failed alone.
+pub spec fn is_failed_split(check: SplitCheck, look: Look?) -> Bool {
+  has_failed(check) or (look is some(taken) and taken.failed_date is not none)
 }
 
 pub fn Readout.has_split_passed(self) -> Bool {

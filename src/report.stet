@@ -1,5 +1,5 @@
 // Puts the sections in report/ together, with a blank line between them.
-import ./daily { look_like_running_totals }
+import ./daily { resemble_running_totals }
 import ./history { History }
 import ./readout { Readout }
 import ./report/effects { criteria_summary, effect_table }
@@ -47,7 +47,7 @@ fn daily_opening(history: History) -> Text {
   claim result == own or result == own + running_totals_warning + "\n"
 
   summary = split_summary(history.latest())
-  if not look_like_running_totals(history.days) { return summary }
+  if not resemble_running_totals(history.days) { return summary }
   summary + running_totals_warning + "\n"
 }
 

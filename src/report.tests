@@ -154,7 +154,7 @@ test "a look is named after the intervals, with its factor" {
   ]
 }
 
-test "a date that failed silences every page, and is named unless the totals fail too" {
+test "a date that failed silences every page, and is named unless the counts so far fail too" {
   look = Look { date: march(3), number: 3, planned: 7, failed_date: march(2) }
   (weight, cause) = each((100, "on 2027-03-02"), (110, "with an adjusted p below 0.001"))
   lines = lines_for(six_pages(weight), look: look)
@@ -186,7 +186,7 @@ test "an earlier verdict stays in its row, but the latest look decides the repor
 }
 
 test "a look's rows match its own report, and later dates can only withhold them" (seed: u32) {
-  // The visitors are uneven enough that splits often fail, by their totals or by a date.
+  // The visitors are uneven enough that splits often fail, by the counts so far or by a date.
   var rng = random.new(seed)
   counts = List.filled_by(4, _ => {
     List.filled_by(3, _ => sample(200 + rng.below(300), 10_000 + rng.below(700)))
@@ -228,7 +228,7 @@ test "a date that fails alone withholds an earlier first verdict for good" {
   expect first_verdicts(counts) == ["page withheld"]
 }
 
-test "totals that fail withhold it until they recover" {
+test "counts so far that fail withhold it until they recover" {
   counts: List<List<Sample>> = [
     [sample(150, 5130), sample(300, 4870)],
     [sample(150, 5130), sample(150, 4870)],

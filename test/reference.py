@@ -12,7 +12,9 @@ from fractions import Fraction
 from statistics import NormalDist
 
 NORMAL = NormalDist()
-TOTALS_WARNING = "Warning: these look like running totals. Give only each date's new visitors."
+RUNNING_TOTALS_WARNING = (
+    "Warning: these look like running totals. Give only each date's new visitors."
+)
 
 
 def doubled_tail(ways, observed):
@@ -246,7 +248,7 @@ def check_first(text, gain, confidence, planned, firsts):
         first_outcomes.add("withheld a verdict")
 
 
-def look_like_running_totals(days):
+def resemble_running_totals(days):
     series = [[day[i][k] for day in days] for i in range(len(days[0])) for k in (0, 1)]
     visitors = [sum(n for n, _, _ in day) for day in days]
     never_fall = all(counts == sorted(counts) for counts in series)
@@ -255,7 +257,7 @@ def look_like_running_totals(days):
 
 def check_daily(days, planned, gain, confidence):
     """Reads the experiment after each day, as a team would. Returns how the splits came out."""
-    totals = [(0, 0, weight) for _, _, weight in days[0]]
+    so_far = [(0, 0, weight) for _, _, weight in days[0]]
     lines, history, failed_date, outcomes = [], [], None, set()
     firsts = {}
     for number, day in enumerate(days, 1):
@@ -265,7 +267,7 @@ def check_daily(days, planned, gain, confidence):
                 lines.append(f"{date},v{i},{n},{x},{weight}\n")
             elif n > 0:
                 lines.insert(rng.randint(0, len(lines)), f"{date},V{i},{n},{x},{weight}.0\n")
-        totals = [(a[0] + b[0], a[1] + b[1], a[2]) for a, b in zip(totals, day)]
+        so_far = [(a[0] + b[0], a[1] + b[1], a[2]) for a, b in zip(so_far, day)]
         if not failed_date and lowest_split_p(day) < 0.001 / planned:
             failed_date = date
 
@@ -275,11 +277,11 @@ def check_daily(days, planned, gain, confidence):
         summary, traffic, criteria, effects, verdicts = sections
         stated = f"Look {number} of {planned}: corrected by a further factor of {factor}."
         assert criteria.pop(2) == stated.split(), text
-        if look_like_running_totals(days[:number]):
-            assert summary.pop() == TOTALS_WARNING.split(), text
+        if resemble_running_totals(days[:number]):
+            assert summary.pop() == RUNNING_TOTALS_WARNING.split(), text
             outcomes.add("warned")
         assert summary[-1][0] != "Warning:", text
-        check_report(text, code, sections, totals, gain, confidence, factor, failed_date)
+        check_report(text, code, sections, so_far, gain, confidence, factor, failed_date)
 
         look = [date, traffic[-1][1], "passed" if code == 0 else "FAILED"]
         for line, verdict in zip(effects[2:], verdicts[1:], strict=True):

@@ -84,14 +84,14 @@ test "a control that matches no row exits with 2" {
 }
 
 // The opening section and the Total row.
-fn split_and_totals(result: CommandResult) -> (Str, Str?) {
+fn split_and_total_row(result: CommandResult) -> (Str, Str?) {
   (
     result.stdout.cut_text("\n\n").0,
     result.stdout.split('\n').first_where(line => line.starts_with("Total")),
   )
 }
 
-test "choosing any row is like listing it first, and keeps the split and totals" {
+test "choosing any row is like listing it first, and keeps the split and the Total row" {
   // This split passes, fails only as a whole, or fails by its shares.
   (skew, chosen) = (each(50, 300, 900), each(0..4))
   rows = List.filled_by(4, at => {
@@ -105,6 +105,6 @@ test "choosing any row is like listing it first, and keeps the split and totals"
 
     plain = run_command("--min-gain 0", input: header + rows.join(""))
     expect result.exit_code == plain.exit_code
-    expect split_and_totals(result) == split_and_totals(plain)
+    expect split_and_total_row(result) == split_and_total_row(plain)
   })
 }

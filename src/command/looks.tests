@@ -169,7 +169,7 @@ test "a single planned look has a factor of 1, and its split can just fail" {
   })
 }
 
-test "small totals get the exact test, and a missing row counts as zero" {
+test "small counts so far get the exact test, and a missing row counts as zero" {
   rows = """
     date,variant,visitors,purchases,split
     2027-03-01,control,40,3,1
@@ -253,7 +253,7 @@ test "one bad date fails the split, and withholds the earlier verdicts too" {
   })
 }
 
-test "an early look whose totals failed doesn't fail a later one" {
+test "an early look whose counts so far failed doesn't fail a later one" {
   rows = """
     date,variant,visitors,purchases,split
     2027-03-01,control,5180,205,1

@@ -23,8 +23,8 @@ pub fn to_days(rows: [DatedRow], planned: Looks, chosen: Text?) -> List<Day> {
   // **No total row is read as a page,** going by the whole file.
   claim if succeeds {
     last to_entries(rows, firsts) returned counted
-      and last with_totals(firsts, counted) returned totals
-      and every row in totals { not is_total(row, totals, chosen) }
+      and last with_whole_file_counts(firsts, counted) returned summed
+      and every row in summed { not is_total(row, summed, chosen) }
   }
 
   // **The control is the one that was asked for.**
@@ -36,7 +36,7 @@ pub fn to_days(rows: [DatedRow], planned: Looks, chosen: Text?) -> List<Day> {
   // comes before the splits and the number of dates, since a prepared sheet may have all three.
   first_rows = with_control_first(earliest_rows(rows), chosen)
   entries = to_entries(rows, first_rows)
-  refuse_total_row(with_totals(first_rows, entries), chosen)
+  refuse_total_row(with_whole_file_counts(first_rows, entries), chosen)
   refuse_empty_end(entries)
   plan = to_variants(first_rows)
   for at, dated in rows { refuse_changed_split(dated.row, plan[entries[at].variant]) }
@@ -78,16 +78,16 @@ fn to_entries(rows: [DatedRow], first_rows: [Row]) -> List<Entry> {
   })
 }
 
-// Gives each variant's first row its totals over the whole file.
-fn with_totals(first_rows: [Row], entries: [Entry]) -> List<Row> {
+// Gives each variant's first row its counts over the whole file.
+fn with_whole_file_counts(first_rows: [Row], entries: [Entry]) -> List<Row> {
   claim if succeeds {
     result.size == first_rows.size and every at, row in result {
       row.name == first_rows[at].name and daily.is_sum_for(at, row.sample, entries)
     }
   }
 
-  totals = daily.add_up(entries, first_rows.size)
-  List.filled_by(first_rows.size, at => Row { ..first_rows[at], sample: totals[at] })
+  sums = daily.add_up(entries, first_rows.size)
+  List.filled_by(first_rows.size, at => Row { ..first_rows[at], sample: sums[at] })
 }
 
 fn refuse_empty_end(entries: [Entry]) {
