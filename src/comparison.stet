@@ -26,11 +26,11 @@ pub type Comparison {
   claim (@method == :exact) == has_small_count(@control, @variant)
   claim @adjusted_p >= @p
   claim is_adjusted(@adjusted_p, @p, @correction.multiplier)
-  // The interval is the corrected one for these counts, and **never narrower** than the plain one.
+  // The interval is the widest one for these counts, and **never narrower** than the plain one.
   claim identical(
     @interval,
     held_to_test(
-      look_interval(@control, @variant, @method, @correction),
+      widest_interval(@control, @variant, @method, @correction),
       @adjusted_p < @correction.error_rate,
     ),
   )
@@ -40,7 +40,10 @@ pub type Comparison {
   claim covers(
     @interval,
     held_to_test(
-      corrected_interval(@control, @variant, @method, @correction),
+      join(
+        interval(@control, @variant, @method, @correction.corrected),
+        interval(@control, @variant, @method, @correction.plain),
+      ),
       adjusted_p(@p, @correction.comparisons) < @correction.error_rate,
     ),
   )
@@ -73,7 +76,7 @@ pub fn Comparison.new(control: Sample, variant: Sample, correction: Correction) 
   outcome = significance.compare_rates(control, variant)
   adjusted = adjusted_p(outcome.p, correction.multiplier)
   proof more_tests_raise_p(outcome.p, correction.comparisons, correction.multiplier)
-  corrected = look_interval(control, variant, outcome.method, correction)
+  widest = widest_interval(control, variant, outcome.method, correction)
   Comparison {
     control,
     variant,
@@ -81,7 +84,7 @@ pub fn Comparison.new(control: Sample, variant: Sample, correction: Correction) 
     method: outcome.method,
     p: outcome.p,
     adjusted_p: adjusted,
-    interval: held_to_test(corrected, adjusted < correction.error_rate),
+    interval: held_to_test(widest, adjusted < correction.error_rate),
   }
 }
 
@@ -116,61 +119,48 @@ pub fn observed_effect(control: Sample, variant: Sample) -> Effect? {
   if lead > 0 { size } else { -size }
 }
 
-fn look_interval(
+// The interval at the correction's strictest cutoff, which also covers those at the looser ones.
+fn widest_interval(
   control: Sample,
   variant: Sample,
   method: Method,
   correction: Correction,
 ) -> Interval {
-  spec read_once = corrected_interval(control, variant, method, correction)
-  spec bonferroni = interval(control, variant, method, correction.at_look)
-  claim covers(result, read_once)
-  claim if correction.multiplier == correction.comparisons {
-    identical(result, read_once)
-  } else {
-    covers(result, bonferroni)
-  }
+  spec plain = interval(control, variant, method, correction.plain)
+  spec corrected = interval(control, variant, method, correction.corrected)
+  spec at_look = interval(control, variant, method, correction.at_look)
+  spec has_factor = correction.multiplier != correction.comparisons
+  claim covers(result, plain) and covers(result, corrected)
+  claim if has_factor { covers(result, at_look) }
 
-  // It's no wider than those two make it.
-  claim result.low == read_once.low or result.low == bonferroni.low
-  claim result.high == read_once.high or result.high == bonferroni.high
+  // It's no wider than those make it.
+  claim result.low == plain.low
+    or result.low == corrected.low
+    or (has_factor and result.low == at_look.low)
+  claim result.high == plain.high
+    or result.high == corrected.high
+    or (has_factor and result.high == at_look.high)
 
-  if correction.multiplier == correction.comparisons {
-    return corrected_interval(control, variant, method, correction)
-  }
-
-  at_look = interval(control, variant, method, correction.at_look)
-  if method is :exact {
-    proof exact_interval_widens(control, variant, correction.corrected, correction.at_look)
-    return at_look
-  }
-
-  join(at_look, corrected_interval(control, variant, method, correction))
-}
-
-fn corrected_interval(
-  control: Sample,
-  variant: Sample,
-  method: Method,
-  correction: Correction,
-) -> Interval {
-  spec uncorrected = interval(control, variant, method, correction.plain)
-  spec bonferroni = interval(control, variant, method, correction.corrected)
-  claim covers(result, uncorrected) and covers(result, bonferroni)
-
-  // It's no wider than those two make it.
-  claim result.low == uncorrected.low or result.low == bonferroni.low
-  claim result.high == uncorrected.high or result.high == bonferroni.high
-
-  corrected = interval(control, variant, method, correction.corrected)
+  // An exact interval is slow, and it's proved to widen with its cutoff, so one is enough.
   if method is :exact {
     proof exact_interval_widens(control, variant, correction.plain, correction.corrected)
-    return corrected
+    proof exact_interval_widens(control, variant, correction.corrected, correction.at_look)
+    proof if not has_factor {
+      exact_interval_widens(control, variant, correction.at_look, correction.corrected)
+    }
+
+    return interval(control, variant, method, correction.at_look)
   }
 
-  // On paper the corrected interval is the wider one here too, but that rests on the C library and
-  // on rounding. A score interval is cheap, so both are worked out.
-  join(corrected, interval(control, variant, method, correction.plain))
+  // On paper a stricter cutoff gives the wider interval here too, but that rests on the C library
+  // and on rounding. A score interval is cheap, so each is worked out, and they're joined.
+  read_once = join(
+    interval(control, variant, method, correction.corrected),
+    interval(control, variant, method, correction.plain),
+  )
+
+  if correction.multiplier == correction.comparisons { return read_once }
+  join(interval(control, variant, method, correction.at_look), read_once)
 }
 
 fn join(a: Interval, b: Interval) -> Interval {
