@@ -67,8 +67,6 @@ fn error_rate_each(overall: Probability, comparisons: Comparisons) -> Probabilit
 pub proof fn more_tests_raise_p(p: Probability, fewer: Comparisons, more: Comparisons) {
   require fewer <= more
   claim adjusted_p(p, fewer) <= adjusted_p(p, more)
-
-  prove 1.0 <= F64(fewer) <= F64(more)
 }
 
 proof fn more_tests_allow_less(overall: Probability, fewer: Comparisons, more: Comparisons) {

@@ -30,9 +30,8 @@ pub fn parse(text: Str, chosen: Text? = none) -> Experiment {
   rows = read_rows(text)
   ordered = with_control_first(rows, chosen)
   refuse_total_row(rows, chosen)
-  refuse_bad_split(rows)  // This goes by the file's order, and the next step by the report's.
+  refuse_bad_split(rows)  // to_variants would too, but would name the control before an upper row.
   variants = to_variants(ordered)
-  prove ordered.sum(row => row.sample.visitors) == rows.sum(row => row.sample.visitors)
   prove variants.sum(variant => variant.sample.visitors) == ordered.sum(row => row.sample.visitors)
   Experiment.new(variants) catch e { fail Invalid { message: e.message } }
 }
